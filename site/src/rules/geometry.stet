@@ -1,0 +1,42 @@
+// Points, lines and circles in a yard. Everything is in whole inches, so that no rounding can
+// decide whether a line grazes a circle or misses it.
+
+pub const foot = 12
+pub const yard_width = 60 * foot
+pub const yard_depth = 50 * foot
+
+pub type Across = Int where 0 <= it <= yard_width
+pub type Down = Int where 0 <= it <= yard_depth
+pub type Radius = Int where 0 <= it <= yard_width
+
+pub data Point { x: Across, y: Down }
+
+// A line stops at its two ends.
+pub data Line { from: Point, to: Point }
+
+// A circle includes its rim and all that's inside it.
+pub data Circle { center: Point, radius: Radius }
+
+pub fn Point.squared_distance(self, other: Point) -> Int {
+  (@x - other.x) * (@x - other.x) + (@y - other.y) * (@y - other.y)
+}
+
+pub fn Point.distance(self, other: Point) -> F64 { F64(@squared_distance(other)).sqrt() }
+
+pub fn Point.is_within(self, distance: Radius, other: Point) -> Bool {
+  @squared_distance(other) <= distance * distance
+}
+
+// Whether any point of the line is in the circle. The line's nearest point to the center is one of
+// its ends, or else the foot of the perpendicular.
+pub fn Circle.touches(self, line: Line) -> Bool {
+  (run, rise) = (line.to.x - line.from.x, line.to.y - line.from.y)
+  (x, y) = (@center.x - line.from.x, @center.y - line.from.y)
+  squared_length = run * run + rise * rise
+  along = x * run + y * rise
+  aside = x * rise - y * run
+
+  if along <= 0 { return line.from.is_within(@radius, @center) }
+  if along >= squared_length { return line.to.is_within(@radius, @center) }
+  aside * aside <= @radius * @radius * squared_length
+}
