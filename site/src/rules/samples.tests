@@ -1,5 +1,6 @@
-// Short ways for tests to write shapes.
+// Short ways for tests to write shapes, and a yard that's simple enough to work out by hand.
 import ./geometry { Across, Circle, Down, Line, Point, Radius }
+import ./yard { Dog, Rope, Yard, gate }
 
 pub fn point(x: Across, y: Down) -> Point { Point { x, y } }
 
@@ -9,4 +10,15 @@ pub fn line(from_x: Across, from_y: Down, to_x: Across, to_y: Down) -> Line {
 
 pub fn circle(x: Across, y: Down, radius: Radius) -> Circle {
   Circle { center: point(x, y), radius }
+}
+
+pub fn dog_at(x: Across, y: Down, rope: Rope) -> Dog { Dog { stake: point(x, y), rope } }
+
+// Two dogs stand side by side, with a gap between them and a mailbox behind each.
+pub fn two_dog_yard() -> Yard {
+  Yard.keep(
+    [dog_at(200, 300, 100), dog_at(520, 300, 80)],
+    [point(200, 100), point(520, 100)],
+    [gate, point(360, 100), point(200, 100), point(520, 100)],
+  ) else panic("the route is safe")
 }

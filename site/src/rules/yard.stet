@@ -1,0 +1,73 @@
+// A yard has dogs and mailboxes. There's no way to make one without a wide, safe route that reaches
+// every mailbox, and no way to change one once it's made.
+import ./geometry { Circle, Line, Point, foot, yard_depth, yard_width }
+
+// The room that a comfortable route has on each side, so that it's four feet wide in all.
+pub const elbow_room = 2 * foot
+
+// Every walk starts here, just inside the gate.
+pub const gate = Point { x: yard_width / 2, y: yard_depth - elbow_room }
+
+pub const shortest_rope = 3 * foot
+pub const longest_rope = 15 * foot
+pub type Rope = Int where shortest_rope <= it <= longest_rope
+
+pub data Dog { stake: Point, rope: Rope }
+
+pub fn Dog.reaches(self, line: Line) -> Bool {
+  Circle { center: @stake, radius: @rope }.touches(line)
+}
+
+// Whether the dog can come within elbow room of the line.
+pub fn Dog.crowds(self, line: Line) -> Bool {
+  Circle { center: @stake, radius: @rope + elbow_room }.touches(line)
+}
+
+pub type Yard {
+  pub readonly dogs: List<Dog>,
+  pub readonly mailboxes: List<Point>,
+  pub readonly safe_route: List<Point>,
+}
+  claim @safe_route.first() == gate
+  claim every mailbox in @mailboxes { @safe_route.has(mailbox) }
+  claim every corner in @safe_route { is_clear_of_fence(corner) }
+  claim every i in 1..@safe_route.size {
+    every dog in @dogs {
+      not dog.crowds(Line { from: @safe_route[i - 1], to: @safe_route[i] })
+    }
+  }
+
+pub fn is_clear_of_fence(point: Point) -> Bool {
+  elbow_room <= point.x <= yard_width - elbow_room
+    and elbow_room <= point.y <= yard_depth - elbow_room
+}
+
+pub fn is_comfortable(line: Line, dogs: [Dog]) -> Bool { dogs.all(dog => not dog.crowds(line)) }
+
+// Keeps the yard only if the route is a good one. Whatever found the route needn't be trusted.
+pub fn Yard.keep(
+  take dogs: List<Dog>,
+  take mailboxes: List<Point>,
+  take route: List<Point>,
+) -> Yard? {
+  claim if result is some(yard) { yard.dogs == dogs and yard.mailboxes == mailboxes }
+
+  if route.first() != gate or not route.all(is_clear_of_fence) { return none }
+  if not mailboxes.all(mailbox => route.has(mailbox)) { return none }
+  for i in 1..route.size {
+    if not is_comfortable(Line { from: route[i - 1], to: route[i] }, dogs) { return none }
+  }
+
+  Yard { dogs, mailboxes, safe_route: route }
+}
+
+// How many of the dogs bark at a cart that rolls along the line.
+pub fn count_barks(dogs: [Dog], line: Line) -> Size {
+  claim result == dogs.count(dog => Circle { center: dog.stake, radius: dog.rope }.touches(line))
+  claim result <= dogs.size
+
+  // Silence never hides a dog.
+  claim (result == 0) == every dog in dogs { not dog.reaches(line) }
+
+  dogs.count(dog => dog.reaches(line))
+}
