@@ -23,6 +23,13 @@ pub fn Dog.crowds(self, line: Line) -> Bool {
   Circle { center: @stake, radius: @rope + elbow_room }.touches(line)
 }
 
+pub proof fn reaching_is_crowding(dog: Dog, line: Line) {
+  claim if dog.reaches(line) { dog.crowds(line) }
+
+  wider = dog.rope + elbow_room
+  mul_monotonic(dog.rope * dog.rope, wider * wider, line.to.squared_distance(line.from))
+}
+
 pub type Yard {
   pub readonly dogs: List<Dog>,
   pub readonly mailboxes: List<Point>,

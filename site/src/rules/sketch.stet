@@ -1,0 +1,37 @@
+// What the player draws on the yard: a ring for each dog that they think they've found, and a walk.
+// Nothing here knows where the dogs really are.
+import ./geometry { Circle, Line, Point, foot }
+import ./yard { Dog, gate }
+
+// A ring is a guess at a dog. The walk goes from the gate to each stop in turn.
+pub data Sketch { rings: List<Dog> = [], stops: List<Point> = [] }
+
+// A walk that comes this near to a mailbox turns aside to stop there.
+const mailbox_pull = 2 * foot
+
+pub fn Sketch.walk_end(self) -> Point { @stops.last() else gate }
+
+// The part of the walk that ends at this stop.
+pub fn Sketch.leg(self, stop: Size) -> Line {
+  require stop < @stops.size
+
+  Line { from: if stop == 0 { gate } else { @stops[stop - 1] }, to: @stops[stop] }
+}
+
+pub fn Sketch.legs(self) -> List<Line> { List.filled_by(@stops.size, stop => @leg(stop)) }
+
+pub fn Sketch.crosses_a_ring(self, leg: Line) -> Bool { @rings.any(ring => ring.reaches(leg)) }
+
+// Takes the walk on to `target`, by way of any mailboxes that it passes and hasn't yet stopped at.
+pub fn Sketch.walk_to(edit self, target: Point, mailboxes: [Point]) {
+  leg = Line { from: @walk_end(), to: target }
+  passed = mailboxes
+    .filter(mailbox => not @stops.has(mailbox))
+    .filter(mailbox => Circle { center: mailbox, radius: mailbox_pull }.touches(leg))
+  @stops.extend(passed.sorted_by(mailbox => mailbox.squared_distance(leg.from)))
+
+  is_at_mailbox = mailboxes.has(@walk_end())
+  if not target.is_within(if is_at_mailbox { mailbox_pull } else { foot }, @walk_end()) {
+    @stops.push(target)
+  }
+}
