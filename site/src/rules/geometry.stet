@@ -17,6 +17,11 @@ pub data Line { from: Point, to: Point }
 // A circle includes its rim and all that's inside it.
 pub data Circle { center: Point, radius: Radius }
 
+// The point of the yard that's nearest to a place, which may be outside the fence.
+pub fn Point.nearest(x: F64, y: F64) -> Point {
+  Point { x: x.round().to_int_clamped(0, yard_width), y: y.round().to_int_clamped(0, yard_depth) }
+}
+
 pub fn Point.squared_distance(self, other: Point) -> Int {
   (@x - other.x) * (@x - other.x) + (@y - other.y) * (@y - other.y)
 }

@@ -1,0 +1,85 @@
+// A visit to one yard, from the first roll of the cart until the carrier sets off. Only the methods
+// here can change a visit, and each one claims that the yard stays as it was. So stakes never move.
+import ./cart { Roll }
+import ./geometry { Line }
+import ./outcome { Outcome }
+import ./sketch { Sketch }
+import ./street { Address }
+import ./yard { Yard, count_barks }
+
+pub type Visit {
+  pub readonly address: Address,
+  pub readonly yard: Yard,
+  pub readonly rolls: List<Roll> = [],
+  pub readonly sketch: Sketch = Sketch {},
+  pub readonly has_set_off: Bool = false,
+}
+  // Every count that the player has been given is still true of the dogs.
+  claim every roll in @rolls {
+    roll.barks == @yard.dogs.count(dog => dog.reaches(roll.line))
+  }
+  claim @rolls.size <= @address.street.most_rolls()
+
+pub fn Visit.new(address: Address) -> Visit { Visit { address, yard: address.lay_out() } }
+
+pub fn Visit.can_roll(self) -> Bool {
+  not @has_set_off and @rolls.size < @address.street.most_rolls()
+}
+
+pub fn Visit.roll(edit self, line: Line) {
+  claim identical(self, Visit { ..old self, rolls: @rolls })
+  claim if old @can_roll() {
+    @rolls == old @rolls + [Roll { line, barks: count_barks(@yard.dogs, line) }]
+  } else {
+    @rolls == old @rolls
+  }
+
+  if @can_roll() {
+    @rolls.push(Roll { line, barks: count_barks(@yard.dogs, line) })
+  }
+}
+
+// Once the dogs can be seen, it's too late to change the sketch.
+pub fn Visit.redraw(edit self, take sketch: Sketch) {
+  claim identical(self, Visit {
+    ..old self,
+    sketch: if @has_set_off { old @sketch } else { sketch },
+  })
+
+  if not @has_set_off { @sketch = sketch }
+}
+
+pub fn Visit.mailboxes_left(self) -> Size {
+  @yard.mailboxes.count(mailbox => not @sketch.stops.has(mailbox))
+}
+
+// Does nothing until the walk reaches every mailbox.
+pub fn Visit.set_off(edit self) {
+  claim identical(self, Visit { ..old self, has_set_off: @has_set_off })
+  claim @has_set_off
+    == (old @has_set_off or every mailbox in @yard.mailboxes { @sketch.stops.has(mailbox) })
+
+  if @mailboxes_left() == 0 { @has_set_off = true }
+}
+
+pub fn Visit.outcome(self) -> Outcome { outcome.judge(@sketch, @yard) }
+
+pub table Stamp | title: Str {
+  delivered     | "Round walked safely"
+  located       | "Every dog located"
+  thrifty       | "Done within par"
+}
+
+// The last stamp needs the other two, or it could be had by not rolling at all.
+pub fn Visit.stamps(self) -> List<Stamp> {
+  claim if not @has_set_off { result.is_empty() }
+
+  if not @has_set_off { return [] }
+  judged = @outcome()
+  has_every_dog = judged.located.size == @yard.dogs.size
+  Stamp.all.filter(stamp => match stamp {
+    :delivered => not judged.is_caught
+    :located => has_every_dog
+    :thrifty => not judged.is_caught and has_every_dog and @rolls.size <= @address.street.par
+  })
+}
