@@ -1,0 +1,14 @@
+.board {
+  --figure-scale: 1.1;
+  position: relative;
+  overflow: hidden;
+  border-radius: 16px;
+  box-shadow: 0 1px 2px #0003, 0 10px 30px -12px #0006;
+  user-select: none;
+}
+
+#yard { position: absolute; inset: 0; width: 100% }
+
+@media (max-width: 560px) {
+  .board { --figure-scale: 1.35; border-radius: 10px }
+}
