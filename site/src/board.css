@@ -7,7 +7,8 @@
   user-select: none;
 }
 
-#yard { position: absolute; inset: 0; width: 100% }
+#yard { position: absolute; inset: 0; width: 100%; touch-action: none; cursor: crosshair }
+.drawing { pointer-events: none }
 
 @media (max-width: 560px) {
   .board { --figure-scale: 1.35; border-radius: 10px }

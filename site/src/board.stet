@@ -1,19 +1,67 @@
 // The picture of the yard, on which the game is played.
 import ./game
+import ./hand
 import ./picture/frame { Spot }
 import ./picture/post { Carrier, Mailbox }
 import ./picture/scenery { Backdrop, Fence }
+import ./picture/tracks { Aim, RollingCart, Shout, Tracks }
+import ./rules/geometry { Point }
 import ./rules/yard { gate }
+
+// Only the first finger that's down draws.
+var held_pointer: Int? = none
+
+fn point_under(event: PointerEvent) -> Point {
+  scale = F64(frame.width) / event.width
+  Point.nearest(event.x * scale - F64(frame.sidewalk), event.y * scale - F64(frame.sidewalk))
+}
+
+fn press(event: PointerEvent) {
+  if event.button != 0 or is_second_pointer(event) { return }
+  @held_pointer = event.id
+  hand.press(point_under(event))
+}
+
+fn is_second_pointer(event: PointerEvent) -> Bool { (@held_pointer else event.id) != event.id }
+
+fn lift(event: PointerEvent, is_interrupted: Bool = false) {
+  if @held_pointer != event.id { return }
+  @held_pointer = none
+  if is_interrupted { hand.cancel() } else { hand.release() }
+}
 
 pub view Board() {
   <div class="board">
     <Backdrop/>
-    <svg id="yard" viewBox={frame.view_box} role="application" aria-label="The yard">
-      <Fence/>
-      for i, mailbox in game.current.yard.mailboxes key i {
-        <Mailbox spot={Spot(mailbox)} state={:waiting}/>
-      }
-      <Carrier spot={Spot(gate)}/>
+    <svg
+      id="yard"
+      viewBox={frame.view_box}
+      role="application"
+      aria-label="The yard"
+      on.pointerdown={press(event)}
+      on.pointermove={if not is_second_pointer(event) { hand.move(point_under(event)) }}
+      on.pointerup={lift(event)}
+      on.pointercancel={lift(event, is_interrupted: true)}
+    >
+      <g class="drawing"><Survey/></g>
     </svg>
   </div>
+}
+
+// The yard while the grass is tall. Nothing here is drawn from the dogs.
+view Survey() {
+  <Fence/>
+  <Tracks rolls={game.heard}/>
+  for i, mailbox in game.current.yard.mailboxes key i {
+    <Mailbox spot={Spot(mailbox)} state={:waiting}/>
+  }
+  <Carrier spot={Spot(gate)}/>
+  if hand.pivot is some(pivot) { <Aim pivot={pivot} line={hand.aimed_line}/> }
+  if game.current.rolls.last() is some(roll) {
+    if game.cart_progress is some(progress) {
+      <RollingCart line={roll.line} progress={progress}/>
+    } else if game.run_cart.running {
+      <Shout barks={roll.barks}/>
+    }
+  }
 }

@@ -1,0 +1,22 @@
+line { stroke-linecap: round }
+text { fill: var(--ink); font-weight: 700; text-anchor: middle; dominant-baseline: central }
+
+.track { stroke: var(--barks); stroke-width: calc(2.4px * var(--figure-scale)); stroke-dasharray: 9 7 }
+.track.barks-0 { stroke-dasharray: none }
+
+.face { scale: var(--figure-scale); font-size: 17px; animation: pop 0.35s ease-out }
+.face circle, .bubble rect { fill: var(--barks); stroke: var(--ink); stroke-width: 1.6 }
+
+.aim { stroke: var(--chalk); stroke-width: 4; stroke-dasharray: 0 10 }
+.pivot { fill: var(--chalk); stroke: var(--ink); stroke-width: 2 }
+.wake { stroke: #d6f5a866; stroke-width: 9 }
+
+.bubble { font: 24px var(--font-heading); opacity: 0; animation: shout 1.6s }
+
+@keyframes pop { from { scale: 0 } 60% { scale: 1.8 } }
+
+@keyframes shout {
+  from { scale: 0.5 }
+  10% { scale: 1.1; opacity: 1 }
+  18%, 80% { scale: 1; opacity: 1 }
+}

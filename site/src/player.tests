@@ -1,0 +1,40 @@
+// The moves that page tests make, and ways to read the picture back.
+import test_tabs { BrowserTab, css, open_tab, wait }
+
+pub fn yard() -> Text { css("#yard") }
+
+// The first yard has a dog at (431, 192) on a rope of 146 inches, and mailboxes at (624, 144) and
+// (264, 72).
+pub fn open_game(address: Str = "/") -> BrowserTab {
+  tab = open_tab(address)
+  tab.set_frame_rate(5)
+  tab
+}
+
+pub fn start_drag(tab: BrowserTab, from: (F64, F64), to: (F64, F64)) {
+  tab.point_at(yard(), from.0, from.1)
+  tab.pointer_down()
+  tab.point_at(yard(), to.0, to.1)
+}
+
+pub fn drag(tab: BrowserTab, from: (F64, F64), to: (F64, F64)) {
+  start_drag(tab, from, to)
+  tab.pointer_up()
+}
+
+pub fn click_at(tab: BrowserTab, x: F64, y: F64) { drag(tab, (x, y), (x, y)) }
+
+pub fn roll_across(tab: BrowserTab, y: F64) {
+  drag(tab, (100.0, y), (300.0, y))
+  wait(1.2s)
+}
+
+pub fn logged_barks(tab: BrowserTab) -> List<Text> { tab.texts(css(".log .rolled")) }
+
+pub fn attributes(tab: BrowserTab, selector: Str, names: [Str]) -> Text {
+  names.map(name => tab.attribute(css(selector), name) else "none").join(" ")
+}
+
+pub fn ends(tab: BrowserTab, selector: Str) -> Text {
+  attributes(tab, selector, ["x1", "y1", "x2", "y2"])
+}

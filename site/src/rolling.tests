@@ -1,0 +1,83 @@
+import test_tabs { css, wait }
+import ./player { click_at, drag, ends, logged_barks, open_game, roll_across, start_drag, yard }
+
+with test_tabs
+
+test "a line that grazes the dog's circle gets a bark, and one an inch further off gets none" {
+  tab = open_game()
+  roll_across(tab, 338.0)
+  expect tab.is_visible("Roll 1: 1 dog barked.") and tab.texts(css(".shout")) == ["Woof!"]
+  roll_across(tab, 339.0)
+  expect tab.is_visible("Roll 2: silence. That line is safe.")
+  expect logged_barks(tab) == ["1", "0"] and tab.texts(css(".count")) == ["1", "0"]
+  expect ends(tab, ".track.barks-1") == "0 338 720 338"
+  expect ends(tab, ".track.barks-0") == "0 339 720 339"
+  expect tab.attribute(css(".count.barks-1"), "transform") == "translate(747 338)"
+}
+
+test "the line that's shown while aiming is the one that's rolled, and is counted when the cart stops" {
+  tab = open_game()
+  start_drag(tab, (100.0, 200.0), (150.0, 250.0))
+  expect ends(tab, ".aim") == "0 100 500 600"
+  tab.pointer_up()
+  wait(400ms)
+  expect logged_barks(tab).is_empty() and tab.count(css(".cart")) == 1
+  wait(1s)
+  expect ends(tab, ".track") == "0 100 500 600" and tab.count(css(".cart")) == 0
+}
+
+test "a roll that starts before the last one has stopped loses neither count" {
+  tab = open_game()
+  drag(tab, (100.0, 200.0), (300.0, 200.0))
+  roll_across(tab, 500.0)
+  expect logged_barks(tab) == ["1", "0"]
+}
+
+test "two clicks make a line, but a double click doesn't" {
+  tab = open_game()
+  click_at(tab, 50.0, 50.0)
+  click_at(tab, 50.0, 50.0)
+  click_at(tab, 400.0, 100.0)
+  click_at(tab, 400.0, 300.0)
+  wait(2s)
+  expect ends(tab, ".track") == "400 0 400 600"
+}
+
+test "a stray click doesn't bend the next drag" {
+  tab = open_game()
+  click_at(tab, 50.0, 50.0)
+  roll_across(tab, 500.0)
+  expect ends(tab, ".track") == "0 500 720 500"
+}
+
+test "Escape or an interrupted touch costs no roll" {
+  tab = open_game()
+  start_drag(tab, (100.0, 200.0), (300.0, 200.0))
+  tab.press("escape")
+  tab.pointer_up()
+  tab.finger_down(yard(), 100.0, 200.0)
+  tab.finger_move(yard(), 300.0, 200.0)
+  tab.cancel_touch()
+  wait(2s)
+  expect logged_barks(tab).is_empty() and tab.count(css(".aim")) == 0
+}
+
+test "a second finger doesn't disturb the first" {
+  tab = open_game()
+  tab.finger_down(yard(), 100.0, 200.0)
+  tab.finger_move(yard(), 300.0, 200.0)
+  tab.finger_down(yard(), 500.0, 500.0, finger: 2)
+  tab.finger_move(yard(), 600.0, 400.0, finger: 2)
+  tab.finger_up(finger: 2)
+  tab.finger_up()
+  wait(2s)
+  expect ends(tab, ".track") == "0 200 720 200"
+}
+
+test "a cart that's worn out rolls no more" {
+  set_time_limit(120s)
+  tab = open_game()
+  for _ in 0..16 { drag(tab, (100.0, 200.0), (300.0, 200.0)) }
+  wait(2s)
+  expect tab.is_visible("15 of 15 rolls") and logged_barks(tab).size == 15
+}
