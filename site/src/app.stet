@@ -3,6 +3,7 @@ import ./board { Board }
 import ./game
 import ./hand
 import ./panel/log { Log }
+import ./panel/tools { Tools }
 
 view Page() {
   <main on.keydown.escape={hand.cancel()}>
@@ -13,6 +14,7 @@ view Page() {
     <aside>
       <h2>{game.current.address.title()}</h2>
       <Log/>
+      <Tools/>
     </aside>
   </main>
 }

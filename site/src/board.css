@@ -8,6 +8,8 @@
 }
 
 #yard { position: absolute; inset: 0; width: 100%; touch-action: none; cursor: crosshair }
+#yard.moving { cursor: move }
+#yard.stretching { cursor: grab }
 .drawing { pointer-events: none }
 
 @media (max-width: 560px) {

@@ -1,6 +1,7 @@
 // The picture of the yard, on which the game is played.
 import ./game
 import ./hand
+import ./picture/chalk { Rings }
 import ./picture/frame { Spot }
 import ./picture/post { Carrier, Mailbox }
 import ./picture/scenery { Backdrop, Fence }
@@ -35,6 +36,8 @@ pub view Board() {
     <Backdrop/>
     <svg
       id="yard"
+      class.moving={hand.held is some(:stake(_))}
+      class.stretching={hand.held is some(:rim(_))}
       viewBox={frame.view_box}
       role="application"
       aria-label="The yard"
@@ -51,7 +54,8 @@ pub view Board() {
 // The yard while the grass is tall. Nothing here is drawn from the dogs.
 view Survey() {
   <Fence/>
-  <Tracks rolls={game.heard}/>
+  <Tracks rolls={game.heard} rings={hand.draft.rings}/>
+  <Rings rings={hand.draft.rings} has_handles={hand.tool == :mark}/>
   for i, mailbox in game.current.yard.mailboxes key i {
     <Mailbox spot={Spot(mailbox)} state={:waiting}/>
   }

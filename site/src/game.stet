@@ -1,5 +1,7 @@
 // The visit that's being played, and the moves that change it.
+import extra/undo
 import ./rules/geometry { Line }
+import ./rules/sketch { Sketch }
 import ./rules/street { Address }
 import ./rules/visit { Visit }
 import ./timing { Stopwatch }
@@ -8,6 +10,9 @@ const first_address = Address { street: :puppy, number: 3 }
 const seconds_to_roll = 0.7
 
 pub var current = Visit(first_address)
+
+// Drawing can be undone, but a roll can't, since it has already been heard.
+pub var history = undo.History<Sketch>.new()
 
 // How far the cart has gone along its line, from 0 to 1, if it's rolling.
 pub var cart_progress: F64? = none
@@ -34,4 +39,28 @@ pub action run_cart() {
 
   @cart_progress = none
   await sleep(1.6s)
+}
+
+pub fn redraw(sketch: Sketch) {
+  if sketch == @current.sketch { return }
+  @history.record(@current.sketch)
+  @current.redraw(sketch)
+}
+
+pub fn remove_ring(index: Int) {
+  var sketch = copy @current.sketch
+  if index < sketch.rings.size { _ = sketch.rings.remove(index) }
+  redraw(sketch)
+}
+
+pub fn undo_drawing() {
+  var sketch = @current.sketch
+  @history.undo(edit sketch)
+  @current.redraw(sketch)
+}
+
+pub fn redo_drawing() {
+  var sketch = @current.sketch
+  @history.redo(edit sketch)
+  @current.redraw(sketch)
 }

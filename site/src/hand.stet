@@ -3,7 +3,15 @@
 import ./game
 import ./rules/cart
 import ./rules/geometry { Line, Point }
+import ./rules/grip
+import ./rules/sketch { Sketch }
 
+pub table Tool | title: Str {
+  roll         | "Roll"
+  mark         | "Mark"
+}
+
+pub var tool = Tool.roll
 var cursor = Point { x: 360, y: 300 }
 
 // Where the drag began, if there is one.
@@ -12,14 +20,40 @@ var pressed_at: Point? = none
 // A line can also be made with two clicks, and this is the first.
 var pin: Point? = none
 
-pub live pivot = @pin else @pressed_at
+pub live pivot = if @tool == :roll and game.current.can_roll() {
+  @pin else @pressed_at
+} else {
+  none
+}
+
 pub live aimed_line = aim_from(@pivot)
+
+// What a drag has hold of, or would take hold of if it began here.
+pub live held = if @tool == :mark {
+  grip.at(@pressed_at else @cursor, game.current.sketch.rings, game.current.address.street)
+} else {
+  none
+}
+
+// The sketch as it would be if the drag were let go now.
+pub live draft = with_drag(game.current.sketch)
 
 fn aim_from(point: Point?) -> Line? { cart.aim(try point, @cursor) }
 
+fn with_drag(take sketch: Sketch) -> Sketch {
+  start = @pressed_at else return sketch
+  if @held is some(held) { held.drag(edit sketch, start, @cursor) }
+  sketch
+}
+
+pub fn pick_up(next: Tool) {
+  cancel()
+  @tool = next
+}
+
 pub fn press(point: Point) {
   @cursor = point
-  if game.current.can_roll() { @pressed_at = point }
+  @pressed_at = point
 }
 
 pub fn move(point: Point) {
@@ -30,11 +64,11 @@ pub fn move(point: Point) {
 }
 
 pub fn release() {
-  start = @pressed_at else return
-  is_first_click = @pin is none and @aimed_line is none
-  if @aimed_line is some(line) { game.roll(line) }
+  if @pressed_at is none { return }
+  first_click = if @pin is none and @aimed_line is none { @pivot } else { none }
+  if @aimed_line is some(line) { game.roll(line) } else { game.redraw(@draft) }
   cancel()
-  if is_first_click { @pin = start }
+  @pin = first_click
 }
 
 pub fn cancel() {

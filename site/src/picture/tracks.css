@@ -3,9 +3,14 @@ text { fill: var(--ink); font-weight: 700; text-anchor: middle; dominant-baselin
 
 .track { stroke: var(--barks); stroke-width: calc(2.4px * var(--figure-scale)); stroke-dasharray: 9 7 }
 .track.barks-0 { stroke-dasharray: none }
+.track.fits { opacity: 0.4; stroke-width: calc(1.6px * var(--figure-scale)) }
 
 .face { scale: var(--figure-scale); font-size: 17px; animation: pop 0.35s ease-out }
 .face circle, .bubble rect { fill: var(--barks); stroke: var(--ink); stroke-width: 1.6 }
+
+.tag rect { fill: var(--ink); stroke: var(--chalk) }
+.too-many rect { fill: var(--post-red) }
+.tag text { fill: white; font-size: 12px }
 
 .aim { stroke: var(--chalk); stroke-width: 4; stroke-dasharray: 0 10 }
 .pivot { fill: var(--chalk); stroke: var(--ink); stroke-width: 2 }

@@ -1,6 +1,7 @@
 // The lines that the cart has rolled along, each with a badge for its count of barks.
 import ../rules/cart { Roll }
 import ../rules/geometry { Line, Point, yard_depth, yard_width }
+import ../rules/yard { Dog }
 import ./frame { Spot }
 import ./post { Cart }
 
@@ -33,18 +34,43 @@ pub view Stroke(line: Line, ...line) {
   <line x1={line.from.x} y1={line.from.y} x2={line.to.x} y2={line.to.y} .../>
 }
 
-pub view Tracks(rolls: List<Roll>) {
+// Once there are rings, the lines that they explain fade, and the others get a tag.
+pub view Tracks(rolls: List<Roll>, rings: List<Dog>) {
   live badges = place_badges(rolls)
 
   for i, roll in rolls key i {
-    <Stroke class="track barks-{roll.barks}" line={roll.line}/>
+    fits = not rings.is_empty() and roll.unexplained(rings) == 0
+    <Stroke class="track barks-{roll.barks}" class.fits={fits} line={roll.line}/>
   }
   for i, roll in rolls key i {
     spot = @badges.get(i) else continue
-    <g class="count barks-{roll.barks}" transform={spot.placement()}>
-      <g class="face"><circle r="13"/><text>"{roll.barks}"</text></g>
-    </g>
+    <Badge
+      spot={spot}
+      barks={roll.barks}
+      unexplained={if rings.is_empty() { 0 } else { roll.unexplained(rings) }}
+    />
   }
+}
+
+view Badge(spot: Spot, barks: Size, unexplained: Int) {
+  // The tag is on the side toward the middle of the yard, where it can't be cut off.
+  tag_x = if spot.x < F64(yard_width / 2) { 12 } else { -12 }
+  tag_y = if spot.y < F64(yard_depth / 2) { 15 } else { -15 }
+
+  <g class="count barks-{barks}" transform={spot.placement()}>
+    <g class="face">
+      <circle r="13"/>
+      <text>"{barks}"</text>
+      if unexplained != 0 {
+        <g class="tag" class.too-many={unexplained < 0} transform="translate({tag_x} {tag_y})">
+          <rect x="-11" y="-8" width="22" height="16" rx="6"/>
+          <text>
+            {if unexplained > 0 { "+{unexplained}" } else { "−{-unexplained}" }}
+          </text>
+        </g>
+      }
+    </g>
+  </g>
 }
 
 pub view Aim(pivot: Point, line: Line?) {

@@ -1,0 +1,53 @@
+import test_tabs { BrowserTab, css }
+import ./player { attributes, click_at, drag, logged_barks, open_game, roll_across, start_drag }
+
+with test_tabs
+
+fn ring(tab: BrowserTab) -> Text {
+  "{attributes(tab, ".ring", ["transform"])} {attributes(tab, ".ring .rim", ["r"])}"
+}
+
+test "a ring is drawn, moved and stretched, and each of those can be undone" {
+  tab = open_game()
+  tab.click("Mark")
+  drag(tab, (200.0, 300.0), (300.0, 300.0))
+  drag(tab, (200.0, 300.0), (400.0, 200.0))
+  drag(tab, (500.0, 200.0), (546.0, 200.0))
+  expect ring(tab) == "translate(400 200) 146" and tab.texts(css(".rings li")) == ["A: 12 ft 2 in"]
+
+  // There's only one dog, so this makes no second ring, and leaves nothing to undo.
+  click_at(tab, 50.0, 550.0)
+  tab.click("Undo")
+  expect ring(tab) == "translate(400 200) 100"
+  tab.click("Undo")
+  expect ring(tab) == "translate(200 300) 100"
+  tab.click("Redo")
+  expect ring(tab) == "translate(400 200) 100"
+  tab.click("Remove ring A")
+  expect tab.count(css(".ring")) == 0 and tab.is_disabled("Redo")
+}
+
+test "lines say whether they need more rings or fewer, even in the middle of a drag" {
+  tab = open_game()
+  roll_across(tab, 200.0)
+  roll_across(tab, 500.0)
+  tab.click("Mark the dogs")
+  drag(tab, (200.0, 480.0), (260.0, 480.0))
+  expect tab.texts(css(".tag")) == ["+1", "−1"] and tab.is_visible("2 lines don't fit yet.")
+  start_drag(tab, (200.0, 480.0), (200.0, 350.0))
+  expect tab.texts(css(".tag")) == ["+1"] and tab.is_visible("1 line doesn't fit yet.")
+  tab.pointer_up()
+  drag(tab, (200.0, 350.0), (200.0, 260.0))
+  expect tab.count(css(".tag")) == 0 and tab.is_visible("Every line fits.")
+  expect logged_barks(tab) == ["1", "0"]
+}
+
+test "Escape puts a ring back where it was" {
+  tab = open_game()
+  tab.click("Mark")
+  drag(tab, (200.0, 300.0), (300.0, 300.0))
+  start_drag(tab, (200.0, 300.0), (400.0, 200.0))
+  tab.press("escape")
+  tab.pointer_up()
+  expect ring(tab) == "translate(200 300) 100"
+}

@@ -1,0 +1,97 @@
+// A tab for each tool, with what to do next and the tool's own buttons.
+import icons { Icon }
+import widgets/tabs
+import ../game
+import ../hand { Tool }
+import ../wording { feet_and_inches, ring_letter }
+
+pub view Tools() {
+  <div class="tools">
+    <tabs.Tabs
+      id="tools"
+      aria-label="Tools"
+      items={Tool.all}
+      selected={hand.tool}
+      on.select={hand.pick_up(value)}
+    >
+      view label(tool) {
+        <span class="step" aria-hidden="true">"{Int(tool) + 1}"</span> {tool.title}
+      }
+    </tabs.Tabs>
+    <tabs.Panel id="tools" class="advice">
+      match hand.tool {
+        :roll => <Rolling/>
+        :mark => <Marking/>
+      }
+    </tabs.Panel>
+  </div>
+}
+
+view Rolling() {
+  if not game.current.can_roll() {
+    <p><b>"The cart's wheels have come off."</b> " Mark the dogs from what you've heard."</p>
+  } else {
+    <p>
+      <b>"Drag a line across the grass"</b>
+      " to roll the empty cart along it. Each dog that can reach the line barks once."
+    </p>
+    if game.heard.any(roll => roll.barks > 0) {
+      <p class="muted">
+        "A dog's reach is a circle. Roll between a loud line and a quieter one to find its edge, and then come at it from another side."
+      </p>
+    }
+  }
+  if not game.heard.is_empty() { <Next tool={:mark} label="Mark the dogs"/> }
+}
+
+view Marking() {
+  live misfits = game.heard.count(roll => roll.unexplained(hand.draft.rings) != 0)
+
+  <p>
+    <b>"Drag from a stake to the end of its rope."</b>
+    " Then move the ring by its middle, or stretch it by its rim."
+  </p>
+  if not hand.draft.rings.is_empty() {
+    <ul class="rings" tabindex="-1">
+      for i, ring in hand.draft.rings key i {
+        <li>
+          "{ring_letter(i)}: {feet_and_inches(ring.rope)}"
+          <button
+            class="plain"
+            aria-label="Remove ring {ring_letter(i)}"
+            on.click={game.remove_ring(i)}
+          >
+            <Icon name={icons.x}/>
+          </button>
+        </li>
+      }
+    </ul>
+    if @misfits > 0 {
+      <p class="fit">"{@misfits.with_noun("line doesn't", "lines don't")} fit yet."</p>
+      <p class="muted">
+        "A line tagged +1 needs one more ring to touch it, and −1 needs one fewer."
+      </p>
+    } else if not game.heard.is_empty() {
+      <p class="fit success">"Every line fits."</p>
+      <p class="muted">"If a ring can slide far and still fit, roll again."</p>
+    }
+  }
+  <UndoAndRedo/>
+}
+
+view UndoAndRedo() {
+  <div class="row">
+    <button class="small" disabled={not game.history.can_undo()} on.click={game.undo_drawing()}>
+      <Icon name={icons.undo_2}/>"Undo"
+    </button>
+    <button class="small" disabled={not game.history.can_redo()} on.click={game.redo_drawing()}>
+      <Icon name={icons.redo_2}/>"Redo"
+    </button>
+  </div>
+}
+
+view Next(tool: Tool, label: Str) {
+  <button class="onward" on.click={hand.pick_up(tool)}>
+    {label}<Icon name={icons.arrow_right}/>
+  </button>
+}
