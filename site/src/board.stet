@@ -1,7 +1,7 @@
 // The picture of the yard, on which the game is played.
 import ./game
 import ./hand
-import ./picture/chalk { Rings }
+import ./picture/chalk { Rings, Walk }
 import ./picture/frame { Spot }
 import ./picture/post { Carrier, Mailbox }
 import ./picture/scenery { Backdrop, Fence }
@@ -14,7 +14,10 @@ var held_pointer: Int? = none
 
 fn point_under(event: PointerEvent) -> Point {
   scale = F64(frame.width) / event.width
-  Point.nearest(event.x * scale - F64(frame.sidewalk), event.y * scale - F64(frame.sidewalk))
+  point =
+    Point.nearest(event.x * scale - F64(frame.sidewalk), event.y * scale - F64(frame.sidewalk))
+  if hand.tool != :walk { return point }
+  game.current.yard.mailboxes.first_where(mailbox => post.is_on_mailbox(point, mailbox)) else point
 }
 
 fn press(event: PointerEvent) {
@@ -56,8 +59,12 @@ view Survey() {
   <Fence/>
   <Tracks rolls={game.heard} rings={hand.draft.rings}/>
   <Rings rings={hand.draft.rings} has_handles={hand.tool == :mark}/>
+  <Walk sketch={hand.draft}/>
   for i, mailbox in game.current.yard.mailboxes key i {
-    <Mailbox spot={Spot(mailbox)} state={:waiting}/>
+    <Mailbox
+      spot={Spot(mailbox)}
+      state={if hand.draft.stops.has(mailbox) { :on_walk } else { :waiting }}
+    />
   }
   <Carrier spot={Spot(gate)}/>
   if hand.pivot is some(pivot) { <Aim pivot={pivot} line={hand.aimed_line}/> }

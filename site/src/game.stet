@@ -53,6 +53,8 @@ pub fn remove_ring(index: Int) {
   redraw(sketch)
 }
 
+pub fn clear_walk() { redraw(Sketch { rings: @current.sketch.rings }) }
+
 pub fn undo_drawing() {
   var sketch = @current.sketch
   @history.undo(edit sketch)

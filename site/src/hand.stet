@@ -2,20 +2,27 @@
 // go, so one that's interrupted can simply be forgotten.
 import ./game
 import ./rules/cart
-import ./rules/geometry { Line, Point }
+import ./rules/geometry { Line, Point, foot }
 import ./rules/grip
 import ./rules/sketch { Sketch }
 
 pub table Tool | title: Str {
   roll         | "Roll"
   mark         | "Mark"
+  walk         | "Walk"
 }
+
+// A dragged walk gets a stop about this often.
+const trail_spacing = 2 * foot
 
 pub var tool = Tool.roll
 var cursor = Point { x: 360, y: 300 }
 
 // Where the drag began, if there is one.
 var pressed_at: Point? = none
+
+// The points that the drag has passed through.
+var trail = List<Point>()
 
 // A line can also be made with two clicks, and this is the first.
 var pin: Point? = none
@@ -43,6 +50,10 @@ fn aim_from(point: Point?) -> Line? { cart.aim(try point, @cursor) }
 fn with_drag(take sketch: Sketch) -> Sketch {
   start = @pressed_at else return sketch
   if @held is some(held) { held.drag(edit sketch, start, @cursor) }
+  if @tool == :walk {
+    for point in @trail + [@cursor] { sketch.walk_to(point, game.current.yard.mailboxes) }
+  }
+
   sketch
 }
 
@@ -54,10 +65,15 @@ pub fn pick_up(next: Tool) {
 pub fn press(point: Point) {
   @cursor = point
   @pressed_at = point
+  @trail = [point]
 }
 
 pub fn move(point: Point) {
   @cursor = point
+
+  if @trail.last() is some(latest) and not latest.is_within(trail_spacing, point) {
+    @trail.push(point)
+  }
 
   // A real drag makes a line of its own, whatever was clicked before.
   if aim_from(@pressed_at) is not none { @pin = none }
@@ -73,5 +89,6 @@ pub fn release() {
 
 pub fn cancel() {
   @pressed_at = none
+  @trail = []
   @pin = none
 }

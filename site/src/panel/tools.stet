@@ -22,6 +22,7 @@ pub view Tools() {
       match hand.tool {
         :roll => <Rolling/>
         :mark => <Marking/>
+        :walk => <Walking/>
       }
     </tabs.Panel>
   </div>
@@ -76,18 +77,43 @@ view Marking() {
       <p class="muted">"If a ring can slide far and still fit, roll again."</p>
     }
   }
-  <UndoAndRedo/>
+  <div class="row"><UndoAndRedo/></div>
+  if game.current.sketch.rings.size == game.current.address.street.dogs {
+    <Next tool={:walk} label="Draw the walk"/>
+  }
+}
+
+view Walking() {
+  live sketch = game.current.sketch
+  live left = game.current.mailboxes_left()
+
+  <p>
+    <b>"Draw a walk from the gate to every mailbox."</b>
+    " Click its corners one by one, or drag. You get just one try."
+  </p>
+  if @left > 0 {
+    <p class="fit">"{@left.with_noun("mailbox", "mailboxes")} to go."</p>
+  } else {
+    <p class="fit success">"It reaches every mailbox."</p>
+  }
+  if @sketch.legs().any(leg => @sketch.crosses_a_ring(leg)) {
+    <p class="danger">"The red stretch goes through one of your rings."</p>
+  }
+  <div class="row">
+    <UndoAndRedo/>
+    <button class="small" disabled={@sketch.stops.is_empty()} on.click={game.clear_walk()}>
+      <Icon name={icons.eraser}/>"Clear"
+    </button>
+  </div>
 }
 
 view UndoAndRedo() {
-  <div class="row">
-    <button class="small" disabled={not game.history.can_undo()} on.click={game.undo_drawing()}>
-      <Icon name={icons.undo_2}/>"Undo"
-    </button>
-    <button class="small" disabled={not game.history.can_redo()} on.click={game.redo_drawing()}>
-      <Icon name={icons.redo_2}/>"Redo"
-    </button>
-  </div>
+  <button class="small" disabled={not game.history.can_undo()} on.click={game.undo_drawing()}>
+    <Icon name={icons.undo_2}/>"Undo"
+  </button>
+  <button class="small" disabled={not game.history.can_redo()} on.click={game.redo_drawing()}>
+    <Icon name={icons.redo_2}/>"Redo"
+  </button>
 }
 
 view Next(tool: Tool, label: Str) {

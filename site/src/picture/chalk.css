@@ -1,3 +1,8 @@
 .rim { fill: #8fe8ff22; stroke: var(--ring); stroke-width: 3.5 }
 .handle { fill: var(--ring); stroke: var(--ink); stroke-width: 1.5 }
 text { fill: var(--ink); font-size: 14px; font-weight: 700; text-anchor: middle; dominant-baseline: central }
+
+.swath, .risky, .footsteps { fill: none; stroke-linecap: round; stroke-linejoin: round }
+.swath { stroke: #a5d46a; stroke-width: 13 }
+.risky { stroke: #f0503f; stroke-width: 13 }
+.footsteps { stroke: var(--ink); stroke-width: 3.5; stroke-dasharray: 0 9 }

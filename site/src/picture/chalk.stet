@@ -1,7 +1,9 @@
 // What the player has drawn.
-import ../rules/yard { Dog }
+import ../rules/sketch { Sketch }
+import ../rules/yard { Dog, gate }
 import ../wording { ring_letter }
 import ./frame { Spot }
+import ./tracks { Stroke }
 
 pub view Rings(rings: List<Dog>, has_handles: Bool = false) {
   for i, ring in rings key i {
@@ -16,4 +18,15 @@ pub view Rings(rings: List<Dog>, has_handles: Bool = false) {
       <text>{ring_letter(i)}</text>
     </g>
   }
+}
+
+// The walk is a strip that's mown through the tall grass.
+pub view Walk(sketch: Sketch) {
+  live points = frame.polyline([gate] + sketch.stops)
+
+  <polyline class="swath" points={@points}/>
+  for i, leg in sketch.legs() key i {
+    if sketch.crosses_a_ring(leg) { <Stroke class="risky" line={leg}/> }
+  }
+  <polyline class="footsteps" points={@points}/>
 }

@@ -23,3 +23,5 @@ pub fn Spot.distance(self, other: Spot) -> F64 { (@x - other.x).hypot(@y - other
 
 // The transform that puts a drawing's origin here.
 pub fn Spot.placement(self) -> Text { "translate({@x.round_to(1)} {@y.round_to(1)})" }
+
+pub fn polyline(points: [Point]) -> Text { points.map(point => "{point.x},{point.y}").join(" ") }

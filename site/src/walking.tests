@@ -1,0 +1,53 @@
+import test_tabs { BrowserTab, css }
+import ./player { click_at, drag, ends, open_game, start_drag, yard }
+
+with test_tabs
+
+fn walk(tab: BrowserTab) -> Text? { tab.attribute(css(".swath"), "points") }
+
+test "clicks lay a walk from the gate, which stops at the mailboxes that it comes near" {
+  tab = open_game()
+  tab.click("Walk")
+  expect tab.is_visible("2 mailboxes to go.")
+  click_at(tab, 680.0, 400.0)
+  click_at(tab, 630.0, 130.0)
+  expect walk(tab) == "360,576 680,400 624,144" and tab.is_visible("1 mailbox to go.")
+  expect tab.attribute(css(".mailbox.is-on_walk"), "transform") == "translate(624 144)"
+
+  tab.click("Clear")
+  expect walk(tab) == "360,576"
+  tab.click("Undo")
+  tab.click("Undo")
+  expect walk(tab) == "360,576 680,400"
+}
+
+test "a click on the box of a mailbox counts, though it stands above its stone" {
+  tab = open_game()
+  tab.click("Walk")
+  click_at(tab, 100.0, 40.0)
+  click_at(tab, 264.0, 40.0)
+  expect walk(tab) == "360,576 100,40 264,72"
+}
+
+test "a drag lays a winding walk, and is undone as one step" {
+  tab = open_game()
+  tab.click("Walk")
+  start_drag(tab, (360.0, 576.0), (200.0, 500.0))
+  tab.point_at(yard(), 100.0, 300.0)
+  tab.pointer_up()
+  expect walk(tab) == "360,576 200,500 100,300"
+  tab.click("Undo")
+  expect walk(tab) == "360,576"
+}
+
+test "the leg that crosses one of the player's own rings is picked out" {
+  tab = open_game()
+  tab.click("Mark")
+  drag(tab, (200.0, 300.0), (300.0, 300.0))
+  tab.click("Draw the walk")
+  click_at(tab, 360.0, 300.0)
+  expect not tab.is_visible("The red stretch goes through one of your rings.")
+  click_at(tab, 50.0, 300.0)
+  expect tab.is_visible("The red stretch goes through one of your rings.")
+  expect ends(tab, ".risky") == "360 300 50 300"
+}
