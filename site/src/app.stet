@@ -14,7 +14,11 @@ view Page() {
     <aside>
       <h2>{game.current.address.title()}</h2>
       <Log/>
-      <Tools/>
+      if not game.current.has_set_off {
+        <Tools/>
+      } else if game.play_finale.running {
+        <button on.click={game.skip_finale()}>"Skip to the end"</button>
+      }
     </aside>
   </main>
 }

@@ -10,6 +10,7 @@
 #yard { position: absolute; inset: 0; width: 100%; touch-action: none; cursor: crosshair }
 #yard.moving { cursor: move }
 #yard.stretching { cursor: grab }
+#yard.finished { cursor: auto; touch-action: auto }
 .drawing { pointer-events: none }
 
 @media (max-width: 560px) {

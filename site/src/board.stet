@@ -1,4 +1,5 @@
 // The picture of the yard, on which the game is played.
+import ./finale { Finale }
 import ./game
 import ./hand
 import ./picture/chalk { Rings, Walk }
@@ -39,6 +40,7 @@ pub view Board() {
     <Backdrop/>
     <svg
       id="yard"
+      class.finished={game.current.has_set_off}
       class.moving={hand.held is some(:stake(_))}
       class.stretching={hand.held is some(:rim(_))}
       viewBox={frame.view_box}
@@ -49,7 +51,9 @@ pub view Board() {
       on.pointerup={lift(event)}
       on.pointercancel={lift(event, is_interrupted: true)}
     >
-      <g class="drawing"><Survey/></g>
+      <g class="drawing">
+        if game.current.has_set_off { <Finale/> } else { <Survey/> }
+      </g>
     </svg>
   </div>
 }

@@ -1,5 +1,6 @@
 // The visit that's being played, and the moves that change it.
 import extra/undo
+import ./picture/journey { Journey }
 import ./rules/geometry { Line }
 import ./rules/sketch { Sketch }
 import ./rules/street { Address }
@@ -8,6 +9,9 @@ import ./timing { Stopwatch }
 
 const first_address = Address { street: :puppy, number: 3 }
 const seconds_to_roll = 0.7
+const seconds_to_mow = 1.6
+const inches_walked_a_second = 210.0
+const most_seconds_to_walk = 12.0
 
 pub var current = Visit(first_address)
 
@@ -16,6 +20,12 @@ pub var history = undo.History<Sketch>.new()
 
 // How far the cart has gone along its line, from 0 to 1, if it's rolling.
 pub var cart_progress: F64? = none
+
+// Once the carrier has set off, these go from 0 to 1, one after the other.
+pub var walked = 1.0
+pub var mown = 1.0
+
+pub live trip = Journey(@current.sketch, @current.yard.dogs)
 
 // Dogs are heard only once the cart has stopped, or the timing would show where they are.
 pub live heard =
@@ -65,4 +75,28 @@ pub fn redo_drawing() {
   var sketch = @current.sketch
   @history.redo(edit sketch)
   @current.redraw(sketch)
+}
+
+pub fn set_off() {
+  @current.set_off()
+  if @current.has_set_off { play_finale() }
+}
+
+pub action play_finale() {
+  skip if running
+
+  seconds_to_walk = (@trip.length() / inches_walked_a_second).clamp(0.5, most_seconds_to_walk)
+  var stopwatch = Stopwatch {}
+  loop {
+    @walked = min(stopwatch.seconds / seconds_to_walk, 1.0)
+    @mown = ((stopwatch.seconds - seconds_to_walk) / seconds_to_mow).clamp(0.0, 1.0)
+    if @mown >= 1.0 { return }
+    stopwatch.tick(await Window.next_frame())
+  }
+}
+
+pub fn skip_finale() {
+  play_finale.stop()
+  @walked = 1.0
+  @mown = 1.0
 }

@@ -38,3 +38,17 @@ pub fn attributes(tab: BrowserTab, selector: Str, names: [Str]) -> Text {
 pub fn ends(tab: BrowserTab, selector: Str) -> Text {
   attributes(tab, selector, ["x1", "y1", "x2", "y2"])
 }
+
+pub fn draw_safe_walk(tab: BrowserTab) {
+  tab.click("Walk")
+  start_drag(tab, (640.0, 330.0), (624.0, 144.0))
+  for (x, y) in [(560.0, 15.0), (320.0, 15.0), (264.0, 72.0)] { tab.point_at(yard(), x, y) }
+  tab.pointer_up()
+}
+
+// This gets to the first mailbox, and then goes straight through the dog's circle.
+pub fn draw_rash_walk(tab: BrowserTab) {
+  tab.click("Walk")
+  drag(tab, (200.0, 300.0), (264.0, 72.0))
+  click_at(tab, 624.0, 144.0)
+}

@@ -12,7 +12,7 @@
   font-size: 0.8rem;
 }
 
-[aria-selected=true] .step { background: var(--post-red); color: white }
+:global([aria-selected=true]) .step { background: var(--post-red); color: white }
 
 .advice { flex: 1; display: flex; flex-direction: column; gap: 0.6rem; margin: 0; padding: 0 }
 p { margin: 0 }

@@ -86,6 +86,13 @@ view Marking() {
 view Walking() {
   live sketch = game.current.sketch
   live left = game.current.mailboxes_left()
+  live unmarked = game.current.address.street.dogs - @sketch.rings.size
+
+  // On a phone, this button may be a long way below the yard.
+  fn set_off() {
+    game.set_off()
+    Window.scroll_into_view("yard")
+  }
 
   <p>
     <b>"Draw a walk from the gate to every mailbox."</b>
@@ -105,6 +112,14 @@ view Walking() {
       <Icon name={icons.eraser}/>"Clear"
     </button>
   </div>
+  if @unmarked > 0 {
+    <p class="muted">
+      "{@unmarked.with_noun("dog has", "dogs have")} no ring yet. Locating them all earns a stamp."
+    </p>
+  }
+  <button class="onward primary" disabled={@left > 0} on.click={set_off()}>
+    <Icon name={icons.footprints}/>"Set off"
+  </button>
 }
 
 view UndoAndRedo() {

@@ -2,6 +2,10 @@
 .handle { fill: var(--ring); stroke: var(--ink); stroke-width: 1.5 }
 text { fill: var(--ink); font-size: 14px; font-weight: 700; text-anchor: middle; dominant-baseline: central }
 
+.faint .rim { fill: none; stroke: var(--post-blue); stroke-width: 2.5; stroke-dasharray: 7 6 }
+.faint .handle { scale: 0.35; fill: var(--post-blue) }
+.faint text { display: none }
+
 .swath, .risky, .footsteps { fill: none; stroke-linecap: round; stroke-linejoin: round }
 .swath { stroke: #a5d46a; stroke-width: 13 }
 .risky { stroke: #f0503f; stroke-width: 13 }

@@ -5,9 +5,9 @@ import ../wording { ring_letter }
 import ./frame { Spot }
 import ./tracks { Stroke }
 
-pub view Rings(rings: List<Dog>, has_handles: Bool = false) {
+pub view Rings(rings: List<Dog>, has_handles: Bool = false, is_faint: Bool = false) {
   for i, ring in rings key i {
-    <g class="ring" transform={Spot(ring.stake).placement()}>
+    <g class="ring" class.faint={is_faint} transform={Spot(ring.stake).placement()}>
       <circle class="rim" r={ring.rope}/>
       if has_handles {
         for degrees in [45, 135, 225, 315] {

@@ -1,0 +1,38 @@
+// The yard once the carrier has set off. This is the only view that draws the real dogs.
+import ./game
+import ./picture/chalk { Rings, Walk }
+import ./picture/frame { Spot }
+import ./picture/kennel { Character, Patch, TetheredDog }
+import ./picture/lawn { Lawn }
+import ./picture/post { Carrier, Mailbox }
+import ./picture/scenery { Fence }
+import ./rules/yard { gate }
+
+pub view Finale() {
+  live trail = game.trip.so_far(game.walked)
+  live carrier = @trail.last() else Spot(gate)
+  live dogs = game.current.yard.dogs
+
+  <Lawn trail={@trail} mown={game.mown}>
+    for i, dog in @dogs key i { <Patch dog={dog}/> }
+  </Lawn>
+  <Fence/>
+  <Rings rings={game.current.sketch.rings} is_faint={game.mown > 0.5}/>
+  <Walk sketch={game.current.sketch}/>
+  for i, mailbox in game.current.yard.mailboxes key i {
+    <Mailbox
+      spot={Spot(mailbox)}
+      state={if @trail.has(Spot(mailbox)) { :delivered } else { :waiting }}
+    />
+  }
+  <lawn.WhereMown mown={game.mown}>
+    for i, dog in @dogs key i {
+      <TetheredDog dog={dog} character={Character(game.current.address, i)} carrier={@carrier}/>
+    }
+  </lawn.WhereMown>
+  <Carrier
+    spot={@carrier}
+    is_walking={game.walked < 1.0}
+    is_caught={game.walked >= 1.0 and game.trip.catcher is not none}
+  />
+}
