@@ -3,6 +3,7 @@ import ./board { Board }
 import ./game
 import ./hand
 import ./panel/log { Log }
+import ./panel/report { Report }
 import ./panel/tools { Tools }
 
 view Page() {
@@ -13,11 +14,14 @@ view Page() {
     <Board/>
     <aside>
       <h2>{game.current.address.title()}</h2>
-      <Log/>
       if not game.current.has_set_off {
+        <Log/>
         <Tools/>
       } else if game.play_finale.running {
-        <button on.click={game.skip_finale()}>"Skip to the end"</button>
+        <p>"Off you go. Mind your ankles…"</p>
+        <button autofocus on.click={game.skip_finale()}>"Skip to the end"</button>
+      } else {
+        <Report/>
       }
     </aside>
   </main>

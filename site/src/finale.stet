@@ -1,12 +1,30 @@
 // The yard once the carrier has set off. This is the only view that draws the real dogs.
 import ./game
-import ./picture/chalk { Rings, Walk }
+import ./picture/chalk { Rings, SafeRoute, Walk }
 import ./picture/frame { Spot }
 import ./picture/kennel { Character, Patch, TetheredDog }
-import ./picture/lawn { Lawn }
+import ./picture/lawn { Lawn, WhereMown }
 import ./picture/post { Carrier, Mailbox }
 import ./picture/scenery { Fence }
+import ./picture/tracks { Tracks }
 import ./rules/yard { gate }
+
+// What's drawn over the mown lawn.
+pub table Overlay | title: Str {
+  walk            | "My walk"
+  rolls           | "My rolls"
+  route           | "A safe route"
+}
+
+pub var overlay = Overlay.walk
+
+pub fn show(choice: Overlay) { @overlay = choice }
+
+task start_with_the_walk {
+  restart on game.current.address
+
+  @overlay = :walk
+}
 
 pub view Finale() {
   live trail = game.trip.so_far(game.walked)
@@ -18,18 +36,22 @@ pub view Finale() {
   </Lawn>
   <Fence/>
   <Rings rings={game.current.sketch.rings} is_faint={game.mown > 0.5}/>
-  <Walk sketch={game.current.sketch}/>
+  match @overlay {
+    :walk => <Walk sketch={game.current.sketch}/>
+    :rolls => <Tracks rolls={game.current.rolls} rings={[]}/>
+    :route => <SafeRoute corners={game.current.yard.safe_route}/>
+  }
   for i, mailbox in game.current.yard.mailboxes key i {
     <Mailbox
       spot={Spot(mailbox)}
       state={if @trail.has(Spot(mailbox)) { :delivered } else { :waiting }}
     />
   }
-  <lawn.WhereMown mown={game.mown}>
+  <WhereMown mown={game.mown}>
     for i, dog in @dogs key i {
       <TetheredDog dog={dog} character={Character(game.current.address, i)} carrier={@carrier}/>
     }
-  </lawn.WhereMown>
+  </WhereMown>
   <Carrier
     spot={@carrier}
     is_walking={game.walked < 1.0}

@@ -52,3 +52,8 @@ pub fn draw_rash_walk(tab: BrowserTab) {
   drag(tab, (200.0, 300.0), (264.0, 72.0))
   click_at(tab, 624.0, 144.0)
 }
+
+pub fn finish(tab: BrowserTab) {
+  tab.click("Set off")
+  tab.click("Skip to the end")
+}

@@ -6,7 +6,8 @@ text { fill: var(--ink); font-size: 14px; font-weight: 700; text-anchor: middle;
 .faint .handle { scale: 0.35; fill: var(--post-blue) }
 .faint text { display: none }
 
-.swath, .risky, .footsteps { fill: none; stroke-linecap: round; stroke-linejoin: round }
+.swath, .risky, .safe-route, .footsteps { fill: none; stroke-linecap: round; stroke-linejoin: round }
 .swath { stroke: #a5d46a; stroke-width: 13 }
+.safe-route { stroke: #fffdf299 }
 .risky { stroke: #f0503f; stroke-width: 13 }
 .footsteps { stroke: var(--ink); stroke-width: 3.5; stroke-dasharray: 0 9 }

@@ -1,6 +1,7 @@
-// What the player has drawn.
+// Rings and walks, which are drawn over the grass.
+import ../rules/geometry { Point }
 import ../rules/sketch { Sketch }
-import ../rules/yard { Dog, gate }
+import ../rules/yard { Dog, elbow_room, gate }
 import ../wording { ring_letter }
 import ./frame { Spot }
 import ./tracks { Stroke }
@@ -29,4 +30,10 @@ pub view Walk(sketch: Sketch) {
     if sketch.crosses_a_ring(leg) { <Stroke class="risky" line={leg}/> }
   }
   <polyline class="footsteps" points={@points}/>
+}
+
+// The route that the yard was kept for, at its full width.
+pub view SafeRoute(corners: List<Point>) {
+  <polyline class="safe-route" points={frame.polyline(corners)} stroke-width={2 * elbow_room}/>
+  <polyline class="footsteps" points={frame.polyline(corners)}/>
 }

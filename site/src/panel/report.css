@@ -1,0 +1,11 @@
+.report { display: grid; gap: 0.75rem }
+h3 { margin: 0; font-size: 1.5rem; outline: none }
+p { margin: 0 }
+
+.dogs { display: grid; gap: 0.2rem; margin: 0; padding: 0; list-style: none }
+.dogs li { display: flex; align-items: center; gap: 0.5rem; margin: 0 }
+.dogs svg { flex: none; width: 2.6rem }
+.dogs div { flex: 1 }
+
+.segmented { display: flex; width: 100% }
+.segmented button { flex: 1 }

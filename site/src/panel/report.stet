@@ -1,0 +1,60 @@
+// How the walk went, shown once the grass is all mown.
+import ../finale { Overlay }
+import ../game
+import ../picture/kennel { Character, Hound }
+import ../rules/visit { Stamp }
+import ../rules/yard { Dog }
+import ../wording { feet_and_inches }
+import ./stamps { Stamps }
+
+pub view Report() {
+  live letters = game.current.yard.mailboxes.size
+  live delivered = game.current.outcome().delivered.size
+  live rolls = game.current.rolls.size.with_noun("roll", "rolls")
+
+  <section class="report" aria-label="Report">
+    <hgroup>
+      <h3 tabindex="-1" autofocus>{headline()}</h3>
+      <p>
+        "{@delivered} of {@letters} letters delivered. {@rolls}, par {game.current.address.street.par}."
+      </p>
+    </hgroup>
+    <Stamps earned={game.current.stamps()}/>
+    <ul class="dogs">
+      for i, dog in game.current.yard.dogs key i {
+        <DogRow dog={dog} character={Character(game.current.address, i)}/>
+      }
+    </ul>
+    <div class="segmented" role="group" aria-label="Show on the lawn">
+      for choice in Overlay.all {
+        <button aria-pressed={finale.overlay == choice} on.click={finale.show(choice)}>
+          {choice.title}
+        </button>
+      }
+    </div>
+  </section>
+}
+
+fn headline() -> Text {
+  if game.trip.catcher is some(index) {
+    return "{Character(game.current.address, index).name} got you!"
+  }
+
+  if game.current.stamps().size == Stamp.all.size {
+    "First class!"
+  } else {
+    "The mail got through!"
+  }
+}
+
+view DogRow(dog: Dog, character: Character) {
+  <li>
+    <svg viewBox="-40 -23 66 46" aria-hidden="true"><Hound coat={character.coat}/></svg>
+    <div><b>{character.name}</b> <span class="muted">" on {feet_and_inches(dog.rope)}"</span></div>
+    if game.current.outcome().located.has(dog) {
+      <span class="badge success">"Located"</span>
+    } else {
+      <span class="badge danger">"Missed"</span>
+    }
+  </li>
+}

@@ -1,0 +1,45 @@
+import test_tabs { css }
+import ./player {
+  attributes, drag, draw_rash_walk, draw_safe_walk, ends, finish, open_game, roll_across,
+}
+
+with test_tabs
+
+test "a perfect visit earns every stamp" {
+  tab = open_game()
+  roll_across(tab, 200.0)
+  tab.click("Mark")
+  drag(tab, (420.0, 200.0), (560.0, 200.0))
+  draw_safe_walk(tab)
+  finish(tab)
+  expect tab.is_visible("First class!")
+    and tab.is_visible("2 of 2 letters delivered. 1 roll, par 10.")
+  expect tab.count(css(".stamp.earned")) == 3
+  expect tab.texts(css(".dogs li")) == ["Biscuit on 12 ft 2 in Located"]
+
+  tab.click("My rolls")
+  expect ends(tab, ".track") == "0 200 720 200"
+}
+
+test "a safe walk past a dog that was marked in the wrong place earns one stamp" {
+  tab = open_game()
+  tab.click("Mark")
+  drag(tab, (380.0, 200.0), (520.0, 200.0))
+  draw_safe_walk(tab)
+  finish(tab)
+  expect tab.is_visible("The mail got through!")
+  expect tab.texts(css(".stamp.earned")) == ["Round walked safely"]
+  expect tab.texts(css(".dogs li")) == ["Biscuit on 12 ft 2 in Missed"]
+}
+
+test "a carrier who's caught is told by whom, and can see the route that was there all along" {
+  tab = open_game()
+  draw_rash_walk(tab)
+  finish(tab)
+  expect tab.is_visible("Biscuit got you!") and tab.count(css(".stamp.earned")) == 0
+  expect tab.is_visible("1 of 2 letters delivered. 0 rolls, par 10.")
+
+  tab.click("A safe route")
+  expect attributes(tab, ".safe-route", ["points", "stroke-width"])
+    == "360,576 240,144 264,72 240,240 336,360 480,384 600,264 624,144 48"
+}
