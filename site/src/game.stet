@@ -4,7 +4,7 @@ import ./picture/journey { Journey }
 import ./rules/geometry { Line }
 import ./rules/sketch { Sketch }
 import ./rules/street { Address }
-import ./rules/visit { Visit }
+import ./saved
 import ./timing { Stopwatch }
 
 const first_address = Address { street: :puppy, number: 3 }
@@ -13,7 +13,7 @@ const seconds_to_mow = 1.6
 const inches_walked_a_second = 210.0
 const most_seconds_to_walk = 12.0
 
-pub var current = Visit(first_address)
+pub var current = saved.book.resume(first_address)
 
 // Drawing can be undone, but a roll can't, since it has already been heard.
 pub var history = undo.History<Sketch>.new()
@@ -31,9 +31,24 @@ pub live trip = Journey(@current.sketch, @current.yard.dogs)
 pub live heard =
   @current.rolls[..@current.rolls.size - (if @cart_progress is none { 0 } else { 1 })].list()
 
+pub fn open(address: Address) {
+  run_cart.stop()
+  @cart_progress = none
+  skip_finale()
+  @history.clear()
+  @current = saved.book.resume(address)
+}
+
+// Takes up the moves that another tab has made in this yard.
+pub fn catch_up() {
+  address = @current.address
+  if saved.book.has_visited(address) and saved.book.resume(address) != @current { open(address) }
+}
+
 pub fn roll(line: Line) {
   if not @current.can_roll() { return }
   @current.roll(line)
+  saved.write(@current)
   run_cart()
 }
 
@@ -54,7 +69,12 @@ pub action run_cart() {
 pub fn redraw(sketch: Sketch) {
   if sketch == @current.sketch { return }
   @history.record(@current.sketch)
+  keep(sketch)
+}
+
+fn keep(take sketch: Sketch) {
   @current.redraw(sketch)
+  saved.write(@current)
 }
 
 pub fn remove_ring(index: Int) {
@@ -68,17 +88,18 @@ pub fn clear_walk() { redraw(Sketch { rings: @current.sketch.rings }) }
 pub fn undo_drawing() {
   var sketch = @current.sketch
   @history.undo(edit sketch)
-  @current.redraw(sketch)
+  keep(sketch)
 }
 
 pub fn redo_drawing() {
   var sketch = @current.sketch
   @history.redo(edit sketch)
-  @current.redraw(sketch)
+  keep(sketch)
 }
 
 pub fn set_off() {
   @current.set_off()
+  saved.write(@current)
   if @current.has_set_off { play_finale() }
 }
 
