@@ -29,6 +29,10 @@ aside {
   box-shadow: 0 1px 2px #0003, 0 10px 30px -12px #0006;
 }
 
+.address { display: grid; grid-template-columns: 1fr auto; align-items: center }
+.address h2 { margin: 0; font-size: 1.3rem }
+.address p { grid-column: 1 / -1; margin: 0 }
+
 @media (max-width: 900px) and (orientation: portrait), (max-width: 640px) {
   main { grid-template-columns: minmax(0, 42rem); gap: 0.5rem; padding: 0.5rem }
   h1 { font-size: 1rem }

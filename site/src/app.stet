@@ -1,19 +1,30 @@
 // The page's frame: a heading, the yard, and the panel beside it.
+import icons { Icon }
+import widgets/toasts
+import widgets/tooltips
 import ./board { Board }
 import ./game
 import ./hand
 import ./panel/log { Log }
 import ./panel/report { Report }
 import ./panel/tools { Tools }
+import ./rules/geometry { foot }
+import ./streets { Streets }
+import ./travel
 
 view Page() {
+  var shows_streets = false
+
   <main on.keydown.escape={hand.cancel()}>
     <header>
       <h1><img src="/icon.svg" alt=""/>"Dogs on Hidden Tethers"</h1>
+      <button class="ghost" aria-label="Streets" on.click={@shows_streets = true}>
+        <Icon name={icons.signpost}/><span class="wide-only">"Streets"</span>
+      </button>
     </header>
     <Board/>
     <aside>
-      <h2>{game.current.address.title()}</h2>
+      <AddressLabel/>
       if not game.current.has_set_off {
         <Log/>
         <Tools/>
@@ -24,5 +35,27 @@ view Page() {
         <Report/>
       }
     </aside>
+    if @shows_streets { <Streets on.close={@shows_streets = false}/> }
+    <toasts.ToastList/>
+    <tooltips.Tooltips/>
   </main>
+}
+
+view AddressLabel() {
+  live street = game.current.address.street
+
+  <div class="address">
+    <h2>{game.current.address.title()}</h2>
+    <button
+      class="ghost icon small"
+      aria-label="Copy a link to this yard"
+      data-tip="Copy a link to this yard"
+      on.click={travel.copy_link()}
+    >
+      <Icon name={icons.link}/>
+    </button>
+    <p>
+      "Beware of {@street.dogs.with_noun("dog", "dogs")}, on {@street.shortest / foot} to {@street.longest / foot} ft of rope."
+    </p>
+  </div>
 }

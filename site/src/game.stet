@@ -6,14 +6,14 @@ import ./rules/sketch { Sketch }
 import ./rules/street { Address }
 import ./saved
 import ./timing { Stopwatch }
+import ./travel
 
-const first_address = Address { street: :puppy, number: 3 }
 const seconds_to_roll = 0.7
 const seconds_to_mow = 1.6
 const inches_walked_a_second = 210.0
 const most_seconds_to_walk = 12.0
 
-pub var current = saved.book.resume(first_address)
+pub var current = saved.book.resume(travel.destination())
 
 // Drawing can be undone, but a roll can't, since it has already been heard.
 pub var history = undo.History<Sketch>.new()

@@ -4,8 +4,10 @@ p { margin: 0 }
 
 .dogs { display: grid; gap: 0.2rem; margin: 0; padding: 0; list-style: none }
 .dogs li { display: flex; align-items: center; gap: 0.5rem; margin: 0 }
-.dogs svg { flex: none; width: 2.6rem }
 .dogs div { flex: 1 }
 
 .segmented { display: flex; width: 100% }
 .segmented button { flex: 1 }
+
+.onward { display: grid; gap: 0.4rem; margin-top: auto }
+.onward button { min-height: 2.6rem; font-size: 1rem }

@@ -1,9 +1,10 @@
 // How the walk went, shown once the grass is all mown.
 import ../finale { Overlay }
 import ../game
-import ../picture/kennel { Character, Hound }
+import ../picture/kennel { Character, Portrait }
 import ../rules/visit { Stamp }
 import ../rules/yard { Dog }
+import ../travel
 import ../wording { feet_and_inches }
 import ./stamps { Stamps }
 
@@ -33,6 +34,21 @@ pub view Report() {
       }
     </div>
   </section>
+  <Onward/>
+}
+
+view Onward() {
+  live street = game.current.address.street
+  live promotion = if game.current.outcome().is_caught { none } else { @street.next() }
+
+  <div class="onward">
+    if @promotion is some(next) {
+      <button class="primary" on.click={travel.go_to_new_yard(next)}>"On to {next.title}"</button>
+    }
+    <button class.primary={@promotion is none} on.click={travel.go_to_new_yard(@street)}>
+      "Another yard"
+    </button>
+  </div>
 }
 
 fn headline() -> Text {
@@ -49,7 +65,7 @@ fn headline() -> Text {
 
 view DogRow(dog: Dog, character: Character) {
   <li>
-    <svg viewBox="-40 -23 66 46" aria-hidden="true"><Hound coat={character.coat}/></svg>
+    <Portrait coat={character.coat}/>
     <div><b>{character.name}</b> <span class="muted">" on {feet_and_inches(dog.rope)}"</span></div>
     if game.current.outcome().located.has(dog) {
       <span class="badge success">"Located"</span>

@@ -8,6 +8,8 @@
   fill: #4a2e12;
 }
 
+.portrait { flex: none; width: 2.6rem }
+
 .coat-0 { --fur: #f7efe0; --marking: #3a3330 }
 .coat-1 { --fur: #97603a; --marking: #5b371f }
 .coat-2 { --fur: #a9b0ba; --marking: #616a77 }

@@ -59,3 +59,7 @@ pub view Hound(coat: Int, is_barking: Bool = false) {
     if is_barking { <path class="noise" d="M28 -17l5 -4M30 -10h6M28 -3l5 4"/> }
   </g>
 }
+
+pub view Portrait(coat: Int) {
+  <svg class="portrait" viewBox="-40 -23 66 46" aria-hidden="true"><Hound coat={coat}/></svg>
+}
