@@ -2,6 +2,7 @@
 import ./finale { Finale }
 import ./game
 import ./hand
+import ./hunches { Hunches }
 import ./picture/chalk { Rings, Walk }
 import ./picture/frame { Spot }
 import ./picture/post { Carrier, Mailbox }
@@ -60,6 +61,7 @@ pub view Board() {
 
 // The yard while the grass is tall. Nothing here is drawn from the dogs.
 view Survey() {
+  <Hunches/>
   <Fence/>
   <Tracks rolls={game.heard} rings={hand.draft.rings}/>
   <Rings rings={hand.draft.rings} has_handles={hand.tool == :mark}/>

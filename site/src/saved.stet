@@ -1,11 +1,23 @@
 // What the browser keeps from one day to the next.
+import json { Json }
 import storage
 import ./game
 import ./rules/logbook { Logbook }
 import ./rules/visit { Visit }
 
-live slot = storage.slot("logbook", Logbook {}, on.outside_change: game.catch_up())
+live book_slot = storage.slot("logbook", Logbook {}, on.outside_change: game.catch_up())
 
-pub live book = @slot.value
+pub live book = @book_slot.value
 
-pub fn write(visit: Visit) { @slot.change(it => it.write(visit)) }
+pub fn write(visit: Visit) { @book_slot.change(it => it.write(visit)) }
+
+pub data Settings { shows_hunches: Bool = true }
+Settings is Json
+
+live settings_slot = storage.slot("settings", Settings {})
+
+pub live settings = @settings_slot.value
+
+pub fn toggle_hunches() {
+  @settings_slot.change(it => it.shows_hunches = not it.shows_hunches)
+}

@@ -3,6 +3,7 @@ import icons { Icon }
 import widgets/tabs
 import ../game
 import ../hand { Tool }
+import ../hunches { HunchSwitch }
 import ../wording { feet_and_inches, ring_letter }
 
 pub view Tools() {
@@ -42,7 +43,10 @@ view Rolling() {
       </p>
     }
   }
-  if not game.heard.is_empty() { <Next tool={:mark} label="Mark the dogs"/> }
+  if not game.heard.is_empty() {
+    <HunchSwitch/>
+    <Next tool={:mark} label="Mark the dogs"/>
+  }
 }
 
 view Marking() {

@@ -7,7 +7,6 @@ const stripes = 10
 const stripe_width = yard_width / stripes
 
 pub view Lawn(trail: List<Spot>, mown: F64, children: view()) {
-  <clipPath id="fenced"><rect width={yard_width} height={yard_depth}/></clipPath>
   <mask id="mown" maskUnits="userSpaceOnUse" x="0" y="0" width={yard_width} height={yard_depth}>
     <polyline class="cut" points={trail.map(spot => "{spot.x},{spot.y}").join(" ")}/>
     for stripe in 0..stripes {

@@ -59,6 +59,7 @@ pub view Fence() {
   (gate_left, gate_right) = (gate.x - 36, gate.x + 36)
   rails = "M{gate_left} {yard_depth}H0V0H{yard_width}V{yard_depth}H{gate_right}"
 
+  <clipPath id="fenced"><rect width={yard_width} height={yard_depth}/></clipPath>
   <rect class="doorstep" x={gate.x - 30} y={gate.y - 14} width="60" height="52" rx="16"/>
   <path class="fence-shadow" d={rails} transform="translate(3 6)"/>
   <path class="rails" d={rails}/>

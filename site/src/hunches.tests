@@ -1,0 +1,37 @@
+import test_tabs { css, wait }
+import ./player { open_game, roll_across }
+
+with test_tabs
+
+test "every hunch touches the loud line, and stays clear of the silent ones" {
+  tab = open_game()
+  for y in [200.0, 345.0, 480.0] { roll_across(tab, y) }
+  wait(10s)
+  expect tab.count(css(".hunch.fitting")) == 20
+  for place in 1..=20 {
+    circle = css(".hunch:nth-child({place}) circle")
+    y = tab.attribute(circle, "cy")?.to_int() else panic("a circle has a center")
+    radius = tab.attribute(circle, "r")?.to_int() else panic("a circle has a radius")
+    expect (y - 200).abs() <= radius and y + radius < 345
+  }
+}
+
+test "hunches can be turned off, and stay off" {
+  tab = open_game()
+  roll_across(tab, 200.0)
+  expect tab.count(css(".hunch.fitting")) > 0
+  tab.click("Hunches")
+  tab.reload()
+  wait(2s)
+  expect tab.count(css(".hunch.fitting")) == 0 and not tab.is_checked("Hunches")
+}
+
+test "on another street, each hunch has that street's number of dogs" {
+  tab = open_game()
+  roll_across(tab, 200.0)
+  tab.click("Streets")
+  tab.click("New yard on Terrier Terrace")
+  roll_across(tab, 200.0)
+  wait(10s)
+  expect tab.count(css(".hunch.fitting circle")) == 60
+}
