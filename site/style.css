@@ -14,7 +14,7 @@
   --chalk: #fffdf2;
   --post-blue: #24508f;
   --post-red: #cf3a2e;
-  --ring: #8fe8ff;
+  --sky: #8fe8ff;
 }
 
 html, body { background: var(--desk) }

@@ -4,7 +4,7 @@ import ./picture/chalk { Rings, SafeRoute, Walk }
 import ./picture/frame { Spot }
 import ./picture/kennel { Character, Patch, TetheredDog }
 import ./picture/lawn { Lawn, WhereMown }
-import ./picture/post { Carrier, Mailbox }
+import ./picture/post { Carrier, Mailbox, Pose }
 import ./picture/scenery { Fence }
 import ./picture/tracks { Tracks }
 import ./rules/yard { gate }
@@ -52,9 +52,10 @@ pub view Finale() {
       <TetheredDog dog={dog} character={Character(game.current.address, i)} carrier={@carrier}/>
     }
   </WhereMown>
-  <Carrier
-    spot={@carrier}
-    is_walking={game.walked < 1.0}
-    is_caught={game.walked >= 1.0 and game.trip.catcher is not none}
-  />
+  <Carrier spot={@carrier} pose={pose()}/>
+}
+
+fn pose() -> Pose {
+  if game.walked < 1.0 { return :walking }
+  if game.trip.catcher is none { :finished } else { :caught }
 }

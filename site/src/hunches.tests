@@ -1,5 +1,5 @@
 import test_tabs { css, wait }
-import ./player { open_game, roll_across }
+import ./player { busiest_logbook, open_game, roll_across }
 
 with test_tabs
 
@@ -34,4 +34,12 @@ test "on another street, each hunch has that street's number of dogs" {
   roll_across(tab, 200.0)
   wait(10s)
   expect tab.count(css(".hunch.fitting circle")) == 60
+}
+
+test "hunches are found in the busiest yard, with every roll used" {
+  set_time_limit(120s)
+  tab = open_game("/?street=mastiff&house=1")
+  tab.store(:local, "logbook", busiest_logbook())
+  wait(10s)
+  expect tab.is_visible("63 of 63 rolls") and tab.count(css(".hunch.fitting")) >= 10
 }

@@ -1,5 +1,13 @@
 // The moves that page tests make, and ways to read the picture back.
+import json
+import random
 import test_tabs { BrowserTab, css, open_tab, wait }
+import ./rules/cart
+import ./rules/logbook { Logbook }
+import ./rules/samples { point }
+import ./rules/sketch { Sketch }
+import ./rules/street { Address }
+import ./rules/visit { Visit }
 
 pub fn yard() -> Text { css("#yard") }
 
@@ -56,4 +64,18 @@ pub fn draw_rash_walk(tab: BrowserTab) {
 pub fn finish(tab: BrowserTab) {
   tab.click("Set off")
   tab.click("Skip to the end")
+}
+
+// A saved visit to 1 Mastiff Hill, with every roll used, every dog marked and a safe walk drawn.
+pub fn busiest_logbook() -> Text {
+  var rng = random.new(1), book = Logbook {}
+  var visit = Visit(Address { street: :mastiff, number: 1 })
+  while visit.can_roll() {
+    first = point(rng.below(720), rng.below(600))
+    visit.roll(cart.aim(first, point(rng.below(720), rng.below(600))) else continue)
+  }
+
+  visit.redraw(Sketch { rings: visit.yard.dogs, stops: visit.yard.safe_route[1..] })
+  book.write(visit)
+  json.encode(book)
 }

@@ -21,5 +21,5 @@ p { margin: 0 }
 .onward { margin-top: auto; min-height: 2.6rem; font-size: 1rem }
 
 .rings { display: flex; flex-wrap: wrap; gap: 0.3rem; margin: 0; padding: 0; list-style: none }
-.rings li { display: flex; align-items: center; margin: 0; padding-left: 0.6rem; border-radius: 1rem; background: var(--ring); color: var(--ink); font-size: 0.85rem }
+.rings li { display: flex; align-items: center; margin: 0; padding-left: 0.6rem; border-radius: 1rem; background: var(--sky); color: var(--ink); font-size: 0.85rem }
 .rings button { display: grid; padding: 0.35rem; color: inherit }

@@ -1,5 +1,5 @@
-.rim { fill: #8fe8ff22; stroke: var(--ring); stroke-width: 3.5 }
-.handle { fill: var(--ring); stroke: var(--ink); stroke-width: 1.5 }
+.rim { fill: #8fe8ff22; stroke: var(--sky); stroke-width: 3.5 }
+.handle { fill: var(--sky); stroke: var(--ink); stroke-width: 1.5 }
 text { fill: var(--ink); font-size: 14px; font-weight: 700; text-anchor: middle; dominant-baseline: central }
 
 .faint .rim { fill: none; stroke: var(--post-blue); stroke-width: 2.5; stroke-dasharray: 7 6 }

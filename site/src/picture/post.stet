@@ -24,13 +24,10 @@ pub view Mailbox(spot: Spot, state: MailboxState) {
   </g>
 }
 
-pub view Carrier(spot: Spot, is_walking: Bool = false, is_caught: Bool = false) {
-  <g
-    class="carrier"
-    class.walking={is_walking}
-    class.caught={is_caught}
-    transform={spot.placement()}
-  >
+pub type Pose = standing | walking | caught | finished
+
+pub view Carrier(spot: Spot, pose: Pose = :standing) {
+  <g class="carrier {pose.name}" transform={spot.placement()}>
     <ellipse class="shadow" rx="12" ry="4"/>
     <g class="upright">
       <path class="leg" d="M-3 -14v13"/>

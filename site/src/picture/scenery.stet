@@ -42,10 +42,11 @@ fn tuft(x: Int, y: Int, edit rng: Rng) -> Text {
 // This has an <svg> to itself, so that the grass isn't painted again whenever something moves.
 pub view Backdrop() {
   <svg class="backdrop" viewBox={frame.view_box} aria-hidden="true">
+    <clipPath id="fenced"><rect width={yard_width} height={yard_depth}/></clipPath>
     <rect class="sidewalk" x={-sidewalk} y={-sidewalk} width={frame.width} height={frame.height}/>
     <path class="joints" d="M0 -24H722M0 624H722M-24 0V602M744 0V602"/>
     <rect class="undergrowth" width={yard_width} height={yard_depth}/>
-    for i, blades in grow_grass() key i { <path class="shade-{blades.shade}" d={blades.outline}/> }
+    <g clip-path="url(#fenced)">for i, blades in grow_grass() key i { <path class="shade-{blades.shade}" d={blades.outline}/> }</g>
   </svg>
 }
 
@@ -59,7 +60,6 @@ pub view Fence() {
   (gate_left, gate_right) = (gate.x - 36, gate.x + 36)
   rails = "M{gate_left} {yard_depth}H0V0H{yard_width}V{yard_depth}H{gate_right}"
 
-  <clipPath id="fenced"><rect width={yard_width} height={yard_depth}/></clipPath>
   <rect class="doorstep" x={gate.x - 30} y={gate.y - 14} width="60" height="52" rx="16"/>
   <path class="fence-shadow" d={rails} transform="translate(3 6)"/>
   <path class="rails" d={rails}/>

@@ -1,7 +1,8 @@
 line { stroke-linecap: round }
 text { fill: var(--ink); font-weight: 700; text-anchor: middle; dominant-baseline: central }
 
-.track { stroke: var(--barks); stroke-width: calc(2.4px * var(--figure-scale)); stroke-dasharray: 9 7 }
+.track { stroke: var(--barks); stroke-width: calc(1.7px * var(--figure-scale)); stroke-dasharray: 8 6 }
+.track:last-of-type { stroke-width: calc(3.2px * var(--figure-scale)) }
 .track.barks-0 { stroke-dasharray: none }
 .track.fits { opacity: 0.4; stroke-width: calc(1.6px * var(--figure-scale)) }
 
