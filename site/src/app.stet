@@ -4,7 +4,7 @@ import widgets/toasts
 import widgets/tooltips
 import ./board { Board }
 import ./game
-import ./hand
+import ./keys
 import ./panel/log { Log }
 import ./panel/report { Report }
 import ./panel/tools { Tools }
@@ -15,7 +15,7 @@ import ./travel
 view Page() {
   var shows_streets = false
 
-  <main on.keydown.escape={hand.cancel()}>
+  <main on.keydown={keys.press_on_page(event)}>
     <header>
       <h1><img src="/icon.svg" alt=""/>"Dogs on Hidden Tethers"</h1>
       <button class="ghost" aria-label="Streets" on.click={@shows_streets = true}>

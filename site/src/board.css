@@ -13,6 +13,10 @@
 #yard.finished { cursor: auto; touch-action: auto }
 .drawing { pointer-events: none }
 
+#yard:focus { outline: none }
+.board:has(:focus-visible) { outline: 2px solid var(--ring); outline-offset: 2px }
+.cursor { stroke: var(--chalk); stroke-width: 3.5; stroke-linecap: round; filter: drop-shadow(0 0 2px black) }
+
 @media (max-width: 560px) {
   .board { --figure-scale: 1.35; border-radius: 10px }
 }

@@ -3,6 +3,7 @@ import ./finale { Finale }
 import ./game
 import ./hand
 import ./hunches { Hunches }
+import ./keys
 import ./picture/chalk { Rings, Walk }
 import ./picture/frame { Spot }
 import ./picture/post { Carrier, Mailbox }
@@ -46,7 +47,10 @@ pub view Board() {
       class.stretching={hand.held is some(:rim(_))}
       viewBox={frame.view_box}
       role="application"
-      aria-label="The yard"
+      aria-label="The yard. The arrow keys move a cursor, and Enter uses the tool."
+      tabindex="0"
+      on.keydown={keys.press_on_yard(event)}
+      on.blur={hand.cancel()}
       on.pointerdown={press(event)}
       on.pointermove={if not is_second_pointer(event) { hand.move(point_under(event)) }}
       on.pointerup={lift(event)}
@@ -73,6 +77,13 @@ view Survey() {
     />
   }
   <Carrier spot={Spot(gate)}/>
+  if hand.is_using_keys {
+    <path
+      class="cursor"
+      d="M-18 0h12m12 0h12M0 -18v12m0 12v12"
+      transform={Spot(hand.cursor).placement()}
+    />
+  }
   if hand.pivot is some(pivot) { <Aim pivot={pivot} line={hand.aimed_line}/> }
   if game.current.rolls.last() is some(roll) {
     if game.cart_progress is some(progress) {

@@ -2,7 +2,7 @@
 // go, so one that's interrupted can simply be forgotten.
 import ./game
 import ./rules/cart
-import ./rules/geometry { Line, Point, foot }
+import ./rules/geometry { Line, Point, foot, yard_depth, yard_width }
 import ./rules/grip
 import ./rules/sketch { Sketch }
 
@@ -16,7 +16,8 @@ pub table Tool | title: Str {
 const trail_spacing = 2 * foot
 
 pub var tool = Tool.roll
-var cursor = Point { x: 360, y: 300 }
+pub var cursor = Point { x: yard_width / 2, y: yard_depth / 2 }
+pub var is_using_keys = false
 
 // Where the drag began, if there is one.
 var pressed_at: Point? = none
@@ -69,6 +70,7 @@ pub fn press(point: Point) {
 }
 
 pub fn move(point: Point) {
+  @is_using_keys = false
   @cursor = point
 
   if @trail.last() is some(latest) and not latest.is_within(trail_spacing, point) {
@@ -91,4 +93,18 @@ pub fn cancel() {
   @pressed_at = none
   @trail = []
   @pin = none
+}
+
+pub fn nudge(right: Int, down: Int) {
+  move(Point.nearest(F64(@cursor.x + right), F64(@cursor.y + down)))
+  @is_using_keys = true
+}
+
+// A key clicks at the cursor. A ring needs a drag, so there one press takes hold and the next lets
+// go.
+pub fn use_tool() {
+  @is_using_keys = true
+  if @pressed_at is not none { return release() }
+  press(@cursor)
+  if @held is none { release() }
 }

@@ -46,7 +46,11 @@ pub view Backdrop() {
     <rect class="sidewalk" x={-sidewalk} y={-sidewalk} width={frame.width} height={frame.height}/>
     <path class="joints" d="M0 -24H722M0 624H722M-24 0V602M744 0V602"/>
     <rect class="undergrowth" width={yard_width} height={yard_depth}/>
-    <g clip-path="url(#fenced)">for i, blades in grow_grass() key i { <path class="shade-{blades.shade}" d={blades.outline}/> }</g>
+    <g clip-path="url(#fenced)">
+      for i, blades in grow_grass() key i {
+        <path class="shade-{blades.shade}" d={blades.outline}/>
+      }
+    </g>
   </svg>
 }
 

@@ -1,0 +1,52 @@
+import test_tabs { BrowserTab, css, wait }
+import ./player { attributes, drag, ends, logged_barks, open_game, start_drag, yard }
+
+with test_tabs
+
+fn press_times(tab: BrowserTab, key: Str, times: Int) {
+  for _ in 0..times { tab.press_in(yard(), key) }
+}
+
+test "each tool can be used without a pointer" {
+  tab = open_game()
+  tab.press_in(yard(), "enter")
+  press_times(tab, "left", 3)
+  expect attributes(tab, ".cursor", ["transform"]) == "translate(324 300)"
+  tab.press("enter")
+  wait(2s)
+  expect ends(tab, ".track") == "720 300 0 300" and logged_barks(tab) == ["1"]
+
+  tab.press("2")
+  tab.press("space")
+  press_times(tab, "down", 5)
+  tab.press("shift+up")
+  tab.press("space")
+  expect tab.texts(css(".rings li")) == ["A: 4 ft 10 in"]
+
+  tab.press("3")
+  tab.press("right")
+  tab.press("enter")
+  tab.press("ctrl+z")
+  expect attributes(tab, ".swath", ["points"]) == "360,576"
+  tab.press("ctrl+shift+z")
+  expect attributes(tab, ".swath", ["points"]) == "360,576 336,358"
+}
+
+test "undoing the ring that's being dragged ends the drag" {
+  tab = open_game()
+  tab.press("2")
+  drag(tab, (200.0, 300.0), (300.0, 300.0))
+  start_drag(tab, (200.0, 300.0), (400.0, 200.0))
+  tab.press("ctrl+z")
+  tab.pointer_up()
+  expect tab.count(css(".ring")) == 0
+}
+
+test "a ring that's left half drawn is dropped when the focus leaves the yard" {
+  tab = open_game()
+  tab.press("2")
+  tab.press_in(yard(), "enter")
+  expect tab.count(css(".ring")) == 1
+  tab.focus("Streets")
+  expect tab.count(css(".ring")) == 0
+}
