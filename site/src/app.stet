@@ -9,17 +9,27 @@ import ./panel/log { Log }
 import ./panel/report { Report }
 import ./panel/tools { Tools }
 import ./rules/geometry { foot }
+import ./saved
 import ./streets { Streets }
 import ./travel
 
 view Page() {
   var shows_streets = false
+  live sound_label = if saved.settings.has_sound { "Turn sound off" } else { "Turn sound on" }
 
   <main on.keydown={keys.press_on_page(event)}>
     <header>
       <h1><img src="/icon.svg" alt=""/>"Dogs on Hidden Tethers"</h1>
       <button class="ghost" aria-label="Streets" on.click={@shows_streets = true}>
         <Icon name={icons.signpost}/><span class="wide-only">"Streets"</span>
+      </button>
+      <button
+        class="ghost icon"
+        aria-label={@sound_label}
+        data-tip={@sound_label}
+        on.click={saved.toggle_sound()}
+      >
+        <Icon name={if saved.settings.has_sound { icons.volume_2 } else { icons.volume_x }}/>
       </button>
     </header>
     <Board/>

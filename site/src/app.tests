@@ -9,3 +9,10 @@ test "the first yard shows its address and its mailboxes" {
   expect tab.count(css(".mailbox[transform='translate(624 144)']")) == 1
   expect tab.count(css(".mailbox[transform='translate(264 72)']")) == 1
 }
+
+test "sound can be turned off, and stays off" {
+  tab = open_tab("/")
+  tab.click("Turn sound off")
+  tab.reload()
+  expect tab.is_visible("Turn sound on")
+}

@@ -2,12 +2,14 @@
 import ./game
 import ./picture/chalk { Rings, SafeRoute, Walk }
 import ./picture/frame { Spot }
+import ./picture/journey { is_straining }
 import ./picture/kennel { Character, Patch, TetheredDog }
 import ./picture/lawn { Lawn, WhereMown }
 import ./picture/post { Carrier, Mailbox, Pose }
 import ./picture/scenery { Fence }
 import ./picture/tracks { Tracks }
 import ./rules/yard { gate }
+import ./sound
 
 // What's drawn over the mown lawn.
 pub table Overlay | title: Str {
@@ -30,6 +32,23 @@ pub view Finale() {
   live trail = game.trip.so_far(game.walked)
   live carrier = @trail.last() else Spot(gate)
   live dogs = game.current.yard.dogs
+  live delivered = game.current.yard.mailboxes.filter(mailbox => @trail.has(Spot(mailbox)))
+  live straining = @dogs.count(dog => is_straining(dog, @carrier))
+
+  task chime_at_mailboxes {
+    restart on @delivered
+
+    if game.play_finale.running and not @delivered.is_empty() { sound.chime() }
+  }
+
+  task bark_at_carrier {
+    run while game.play_finale.running and @straining > 0
+
+    loop {
+      sound.bark(@straining)
+      await sleep(600ms)
+    }
+  }
 
   <Lawn trail={@trail} mown={game.mown}>
     for i, dog in @dogs key i { <Patch dog={dog}/> }
@@ -44,7 +63,7 @@ pub view Finale() {
   for i, mailbox in game.current.yard.mailboxes key i {
     <Mailbox
       spot={Spot(mailbox)}
-      state={if @trail.has(Spot(mailbox)) { :delivered } else { :waiting }}
+      state={if @delivered.has(mailbox) { :delivered } else { :waiting }}
     />
   }
   <WhereMown mown={game.mown}>

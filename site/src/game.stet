@@ -5,6 +5,7 @@ import ./rules/geometry { Line }
 import ./rules/sketch { Sketch }
 import ./rules/street { Address }
 import ./saved
+import ./sound
 import ./timing { Stopwatch }
 import ./travel
 
@@ -49,6 +50,7 @@ pub fn roll(line: Line) {
   if not @current.can_roll() { return }
   @current.roll(line)
   saved.write(@current)
+  sound.rumble()
   run_cart()
 }
 
@@ -63,6 +65,7 @@ pub action run_cart() {
   }
 
   @cart_progress = none
+  if @heard.last() is some(latest) { sound.bark(latest.barks) }
   await sleep(1.6s)
 }
 

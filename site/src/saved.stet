@@ -11,7 +11,7 @@ pub live book = @book_slot.value
 
 pub fn write(visit: Visit) { @book_slot.change(it => it.write(visit)) }
 
-pub data Settings { shows_hunches: Bool = true }
+pub data Settings { shows_hunches: Bool = true, has_sound: Bool = true }
 Settings is Json
 
 live settings_slot = storage.slot("settings", Settings {})
@@ -21,3 +21,5 @@ pub live settings = @settings_slot.value
 pub fn toggle_hunches() {
   @settings_slot.change(it => it.shows_hunches = not it.shows_hunches)
 }
+
+pub fn toggle_sound() { @settings_slot.change(it => it.has_sound = not it.has_sound) }
