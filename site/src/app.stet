@@ -4,6 +4,7 @@ import widgets/toasts
 import widgets/tooltips
 import ./board { Board }
 import ./game
+import ./help { Help }
 import ./keys
 import ./panel/log { Log }
 import ./panel/report { Report }
@@ -15,6 +16,7 @@ import ./travel
 
 view Page() {
   var shows_streets = false
+  var shows_help = false
   live sound_label = if saved.settings.has_sound { "Turn sound off" } else { "Turn sound on" }
 
   <main on.keydown={keys.press_on_page(event)}>
@@ -22,6 +24,9 @@ view Page() {
       <h1><img src="/icon.svg" alt=""/>"Dogs on Hidden Tethers"</h1>
       <button class="ghost" aria-label="Streets" on.click={@shows_streets = true}>
         <Icon name={icons.signpost}/><span class="wide-only">"Streets"</span>
+      </button>
+      <button class="ghost" aria-label="How to play" on.click={@shows_help = true}>
+        <Icon name={icons.book_open}/><span class="wide-only">"How to play"</span>
       </button>
       <button
         class="ghost icon"
@@ -46,6 +51,7 @@ view Page() {
       }
     </aside>
     if @shows_streets { <Streets on.close={@shows_streets = false}/> }
+    if @shows_help { <Help on.close={@shows_help = false}/> }
     <toasts.ToastList/>
     <tooltips.Tooltips/>
   </main>

@@ -16,3 +16,11 @@ test "sound can be turned off, and stays off" {
   tab.reload()
   expect tab.is_visible("Turn sound on")
 }
+
+test "the help gives the rules' own numbers, and closes" {
+  tab = open_tab("/")
+  tab.click("How to play")
+  expect tab.has_text(css("dialog"), "within 3 feet") and tab.has_text(css("dialog"), "4 feet wide")
+  tab.click("Back to the yard")
+  expect tab.count(css("dialog")) == 0
+}

@@ -6,6 +6,7 @@ import ./hunches { Hunches }
 import ./keys
 import ./picture/chalk { Rings, Walk }
 import ./picture/frame { Spot }
+import ./picture/invitation { Invitation }
 import ./picture/post { Carrier, Mailbox }
 import ./picture/scenery { Backdrop, Fence }
 import ./picture/tracks { Aim, RollingCart, Shout, Tracks }
@@ -77,6 +78,12 @@ view Survey() {
     />
   }
   <Carrier spot={Spot(gate)}/>
+  if game.current.rolls.is_empty()
+      and hand.tool == :roll
+      and hand.pivot is none
+      and not hand.is_using_keys {
+    <Invitation dogs={game.current.address.street.dogs}/>
+  }
   if hand.is_using_keys {
     <path
       class="cursor"

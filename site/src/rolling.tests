@@ -17,7 +17,9 @@ test "a line that grazes the dog's circle gets a bark, and one an inch further o
 
 test "the line that's shown while aiming is the one that's rolled, and is counted when the cart stops" {
   tab = open_game()
+  expect tab.has_text(css(".invitation"), "A dog is tied up")
   start_drag(tab, (100.0, 200.0), (150.0, 250.0))
+  expect tab.count(css(".invitation")) == 0
   expect ends(tab, ".aim") == "0 100 500 600"
   tab.pointer_up()
   wait(400ms)

@@ -1,0 +1,62 @@
+// The dialog that explains the game.
+import widgets/dialog
+import widgets/shortcuts
+import ./keys
+import ./picture/kennel { Hound }
+import ./rules/geometry { foot }
+import ./rules/outcome { tolerance }
+import ./rules/yard { elbow_room }
+
+pub view Help(on.close) {
+  <dialog.Dialog class="help" aria-label="How to play" on.close={on.close()}>
+    <h2 tabindex="-1" autofocus>"How to play"</h2>
+    <Example/>
+    <ol>
+      <li>
+        <b>"Roll"</b>
+        " the cart along straight lines. You learn how many dogs' circles touch each line, and nothing else. A graze counts, and stakes never move."
+      </li>
+      <li>
+        <b>"Mark"</b>
+        " each dog with a ring. It's located if the stake and the length of the rope are both right to within {tolerance / foot} feet."
+      </li>
+      <li>
+        <b>"Walk"</b>
+        " to every mailbox, keeping your dotted line out of the dogs' circles. There's always a safe route that's {2 * elbow_room / foot} feet wide."
+      </li>
+    </ol>
+    <p>
+      "There's a stamp for a safe walk, one for locating every dog, and one for doing both in no more rolls than par."
+    </p>
+    <details>
+      <summary>"Keyboard"</summary>
+      <p>
+        "In the yard, the arrows move a cursor, and Shift makes their steps small. Press Enter at two points of a line, at each end of a drag on a ring, or at each corner of the walk."
+      </p>
+      <shortcuts.Sheet commands={keys.commands}/>
+    </details>
+    <footer><button class="primary" on.click={on.close()}>"Back to the yard"</button></footer>
+  </dialog.Dialog>
+}
+
+view Example() {
+  <svg
+    viewBox="0 0 520 170"
+    role="img"
+    aria-label="Two dogs' circles, and lines that touch one, both and neither of them"
+  >
+    for coat, (x, y, rope) in [(150, 72, 58), (350, 90, 44)] key coat {
+      <g transform="translate({x} {y})">
+        <circle class="reach" r={rope}/>
+        <g transform="translate(6 -10) scale(0.9)"><Hound coat={coat}/></g>
+      </g>
+    }
+    for barks, y in [152, 24, 112] key barks {
+      <g class="barks-{barks}" transform="translate(0 {y})">
+        <path d="M0 0H485"/>
+        <circle class="heard" cx="496" r="13"/>
+        <text x="496">"{barks}"</text>
+      </g>
+    }
+  </svg>
+}
