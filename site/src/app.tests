@@ -1,4 +1,5 @@
 import test_tabs { css, open_tab }
+import ./player
 
 with test_tabs
 
@@ -23,4 +24,14 @@ test "the help gives the rules' own numbers, and closes" {
   expect tab.has_text(css("dialog"), "within 3 feet") and tab.has_text(css("dialog"), "4 feet wide")
   tab.click("Back to the yard")
   expect tab.count(css("dialog")) == 0
+}
+
+test "the busiest yard fits a phone, with its tools in sight" {
+  tab = player.open_game("/?street=mastiff&house=1")
+  tab.resize(360, 700)
+  tab.store(:local, "logbook", player.busiest_logbook())
+  expect tab.bounding_box("Walk").y < 600.0 and not tab.overflows_horizontally(css("html"))
+  tab.click("Walk")
+  player.finish(tab)
+  expect not tab.overflows_horizontally(css("html"))
 }

@@ -28,7 +28,7 @@ test "a safe walk past a dog that was marked in the wrong place earns one stamp"
   draw_safe_walk(tab)
   finish(tab)
   expect tab.is_visible("The mail got through!")
-  expect tab.texts(css(".stamp.earned")) == ["Round walked safely"]
+  expect tab.texts(css(".stamp.earned")) == ["Walked unbitten"]
   expect tab.texts(css(".dogs li")) == ["Biscuit on 12 ft 2 in Missed"]
 }
 

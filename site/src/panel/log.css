@@ -20,3 +20,8 @@ li {
 
 .spare { background: none; border: 1px dashed color-mix(in srgb, var(--foreground) 28%, transparent) }
 .rolled { background: var(--barks); border-color: var(--ink); color: var(--ink) }
+
+/* On a phone the tools come first, to be near the yard. */
+@media (max-width: 640px) {
+  .log { order: 1 }
+}

@@ -23,3 +23,5 @@ p { margin: 0 }
 .rings { display: flex; flex-wrap: wrap; gap: 0.3rem; margin: 0; padding: 0; list-style: none }
 .rings li { display: flex; align-items: center; margin: 0; padding-left: 0.6rem; border-radius: 1rem; background: var(--sky); color: var(--ink); font-size: 0.85rem }
 .rings button { display: grid; padding: 0.35rem; color: inherit }
+
+.goals { display: grid; gap: 0.3rem; margin-top: auto; font-weight: 700; text-align: center }

@@ -5,6 +5,7 @@ import ../game
 import ../hand { Tool }
 import ../hunches { HunchSwitch }
 import ../wording { feet_and_inches, ring_letter }
+import ./stamps { Stamps }
 
 pub view Tools() {
   <div class="tools">
@@ -43,7 +44,12 @@ view Rolling() {
       </p>
     }
   }
-  if not game.heard.is_empty() {
+  if game.heard.is_empty() {
+    <p class="muted">
+      "It's your round, and nobody has mown in years. Work out where every dog is staked and how far it can run, and then take the mail in yourself."
+    </p>
+    <div class="goals"><p>"Three stamps to earn"</p><Stamps earned={[]}/></div>
+  } else {
     <HunchSwitch/>
     <Next tool={:mark} label="Mark the dogs"/>
   }
@@ -78,7 +84,9 @@ view Marking() {
       </p>
     } else if not game.heard.is_empty() {
       <p class="fit success">"Every line fits."</p>
-      <p class="muted">"If a ring can slide far and still fit, roll again."</p>
+      if game.current.can_roll() {
+        <p class="muted">"If a ring can slide far and still fit, roll again."</p>
+      }
     }
   }
   <div class="row"><UndoAndRedo/></div>

@@ -66,6 +66,6 @@ pub fn is_straining(dog: Dog, carrier: Spot) -> Bool {
 pub fn dog_spot(dog: Dog, carrier: Spot) -> Spot {
   (stake, rope) = (Spot(dog.stake), F64(dog.rope))
   distance = max(stake.distance(carrier), rope)
-  eagerness = ((rope + stirs_at - distance) / (stirs_at - strains_at)).clamp(0.5, 1.0)
+  eagerness = ((rope + stirs_at - distance) / (stirs_at - strains_at)).clamp(0.8, 1.0)
   stake.toward(carrier, eagerness * rope / distance)
 }

@@ -28,13 +28,13 @@ pub view TetheredDog(dog: Dog, character: Character, carrier: Spot) {
   stake = Spot(dog.stake)
   nose = dog_spot(dog, carrier)
   collar = nose.toward(stake, 20.0 / F64(dog.rope))
-  sag = (F64(dog.rope) - stake.distance(nose)) * 0.4
+  sag = (F64(dog.rope) - stake.distance(nose)) * 1.2
   middle = stake.toward(collar, 0.5)
 
   <path class="rope" d="M{stake.x} {stake.y}Q{middle.x} {middle.y + sag} {collar.x} {collar.y}"/>
   <g transform={stake.placement()}>
     <path class="stake" d="M-4 -14h8v12l-4 6l-4 -6z"/>
-    <text class="name" y={if carrier.y > stake.y { -21 } else { 24 }}>
+    <text class="name" y={if collar.y > stake.y { -26 } else { 35 }}>
       {character.name}
     </text>
   </g>

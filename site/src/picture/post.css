@@ -15,7 +15,7 @@
 .walking .leg { animation: stride 0.2s infinite alternate ease-in-out }
 .walking .leg.back { animation-direction: alternate-reverse }
 .cap { fill: var(--post-blue); transition: transform 0.4s ease-out }
-.finished .upright { translate: 32px 6px; transition: translate 0.5s }
+.finished { translate: 32px 6px; transition: translate 0.5s }
 .caught .cap { transform: translate(6px, -18px) rotate(-24deg) }
 
 @keyframes post { from { translate: -18px -14px; opacity: 0 } }

@@ -18,7 +18,7 @@ pub view Mailbox(spot: Spot, state: MailboxState) {
       <path class="door" d="M-16 -17v-10a7 9 0 0 1 14 0v10z"/>
       <path class="flag" d="M7 -24v-21h10v7h-8v14z"/>
       if state == :delivered {
-        <path class="letter" d="M-26 -33h18v12h-18zl9 7l9 -7"/>
+        <path class="letter" d="M-26 -33h18v12h-18zl9 7l9 -7l-9 7"/>
       }
     </g>
   </g>

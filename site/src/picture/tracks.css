@@ -7,6 +7,7 @@ text { fill: var(--ink); font-weight: 700; text-anchor: middle; dominant-baselin
 .track.fits { opacity: 0.4; stroke-width: calc(1.6px * var(--figure-scale)) }
 
 .face { scale: var(--figure-scale); font-size: 17px; animation: pop 0.35s ease-out }
+.face.fits { scale: calc(var(--figure-scale) * 0.75) }
 .face circle, .bubble rect { fill: var(--barks); stroke: var(--ink); stroke-width: 1.6 }
 
 .tag rect { fill: var(--ink); stroke: var(--chalk) }

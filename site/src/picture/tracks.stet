@@ -47,25 +47,25 @@ pub view Tracks(rolls: List<Roll>, rings: List<Dog>) {
     <Badge
       spot={spot}
       barks={roll.barks}
-      unexplained={if rings.is_empty() { 0 } else { roll.unexplained(rings) }}
+      unexplained={if rings.is_empty() { none } else { roll.unexplained(rings) }}
     />
   }
 }
 
-view Badge(spot: Spot, barks: Size, unexplained: Int) {
+view Badge(spot: Spot, barks: Size, unexplained: Int?) {
   // The tag is on the side toward the middle of the yard, where it can't be cut off.
   tag_x = if spot.x < F64(yard_width / 2) { 12 } else { -12 }
   tag_y = if spot.y < F64(yard_depth / 2) { 15 } else { -15 }
 
   <g class="count barks-{barks}" transform={spot.placement()}>
-    <g class="face">
+    <g class="face" class.fits={unexplained == 0}>
       <circle r="13"/>
       <text>"{barks}"</text>
-      if unexplained != 0 {
-        <g class="tag" class.too-many={unexplained < 0} transform="translate({tag_x} {tag_y})">
+      if unexplained is some(owed) and owed != 0 {
+        <g class="tag" class.too-many={owed < 0} transform="translate({tag_x} {tag_y})">
           <rect x="-11" y="-8" width="22" height="16" rx="6"/>
           <text>
-            {if unexplained > 0 { "+{unexplained}" } else { "−{-unexplained}" }}
+            {if owed > 0 { "+{owed}" } else { "−{-owed}" }}
           </text>
         </g>
       }

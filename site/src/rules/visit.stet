@@ -65,9 +65,9 @@ pub fn Visit.set_off(edit self) {
 pub fn Visit.outcome(self) -> Outcome { outcome.judge(@sketch, @yard) }
 
 pub table Stamp | title: Str {
-  delivered     | "Round walked safely"
+  delivered     | "Walked unbitten"
   located       | "Every dog located"
-  thrifty       | "Done within par"
+  thrifty       | "Both, within par"
 }
 
 // The last stamp needs the other two, or it could be had by not rolling at all.
