@@ -15,7 +15,8 @@ test "a perfect visit earns every stamp" {
   expect tab.is_visible("First class!")
     and tab.is_visible("2 of 2 letters delivered. 1 roll, par 10.")
   expect tab.count(css(".stamp.earned")) == 3
-  expect tab.texts(css(".dogs li")) == ["Biscuit on 12 ft 2 in Located"]
+  expect tab.texts(css(".dogs li"))
+    == ["Biscuit on 12 ft 2 in Located Stake 1 ft 2 in off, rope 6 in off."]
 
   tab.click("My rolls")
   expect ends(tab, ".track") == "0 200 720 200"
@@ -29,7 +30,8 @@ test "a safe walk past a dog that was marked in the wrong place earns one stamp"
   finish(tab)
   expect tab.is_visible("The mail got through!")
   expect tab.texts(css(".stamp.earned")) == ["Walked unbitten"]
-  expect tab.texts(css(".dogs li")) == ["Biscuit on 12 ft 2 in Missed"]
+  expect tab.texts(css(".dogs li"))
+    == ["Biscuit on 12 ft 2 in Missed Stake 4 ft 4 in off, rope 6 in off."]
 }
 
 test "a carrier who's caught is told by whom, and can see the route that was there all along" {

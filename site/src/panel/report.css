@@ -3,8 +3,9 @@ h3 { margin: 0; font-size: 1.5rem; outline: none }
 p { margin: 0 }
 
 .dogs { display: grid; gap: 0.2rem; margin: 0; padding: 0; list-style: none }
-.dogs li { display: flex; align-items: center; gap: 0.5rem; margin: 0 }
-.dogs div { flex: 1 }
+.dogs li { display: grid; grid-template-columns: auto 1fr auto; align-items: center; gap: 0 0.5rem; margin: 0 }
+.dogs :global(svg) { grid-row: span 2 }
+.dogs small { grid-column: span 2 }
 
 .segmented { display: flex; width: 100% }
 .segmented button { flex: 1 }

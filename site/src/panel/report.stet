@@ -2,6 +2,7 @@
 import ../finale { Overlay }
 import ../game
 import ../picture/kennel { Character, Portrait }
+import ../rules/outcome { locates }
 import ../rules/visit { Stamp }
 import ../rules/yard { Dog }
 import ../travel
@@ -72,5 +73,14 @@ view DogRow(dog: Dog, character: Character) {
     } else {
       <span class="badge danger">"Missed"</span>
     }
+    <small class="muted">{nearest_miss(dog, game.current.sketch.rings)}</small>
   </li>
+}
+
+// This rounds up, so that a ring that just missed doesn't sound good enough.
+fn nearest_miss(dog: Dog, rings: [Dog]) -> Text {
+  nearest = rings.min_by(ring => (not locates(ring, dog), ring.stake.squared_distance(dog.stake)))
+  best = nearest else return "You drew no ring."
+  stake_error = best.stake.distance(dog.stake).ceil().to_int_clamped()
+  "Stake {feet_and_inches(stake_error)} off, rope {feet_and_inches((best.rope - dog.rope).abs())} off."
 }
