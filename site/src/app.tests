@@ -35,3 +35,11 @@ test "the busiest yard fits a phone, with its tools in sight" {
   player.finish(tab)
   expect not tab.overflows_horizontally(css("html"))
 }
+
+test "pressing things at random never breaks the page" {
+  set_time_limit(120s)
+  tab = player.open_game("/?street=mastiff&house=1")
+  tab.store(:local, "logbook", player.busiest_logbook())
+  tab.run_random_steps(60)
+  expect tab.count(css("#yard .carrier")) == 1
+}

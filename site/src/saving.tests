@@ -29,3 +29,13 @@ test "two tabs in one yard share its rolls" {
   roll_across(first, 100.0)
   expect logged_barks(first) == ["1", "0", "1"] and logged_barks(second) == ["1", "0", "1"]
 }
+
+test "the game goes on if the browser can't save, or has saved nonsense" {
+  tab = open_game()
+  tab.store(:local, "logbook", `{"entries": 7}`)
+  tab.reload()
+  tab.set_storage_full(true)
+  roll_across(tab, 200.0)
+  roll_across(tab, 400.0)
+  expect logged_barks(tab) == ["1", "0"]
+}

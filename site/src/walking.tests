@@ -51,3 +51,12 @@ test "the leg that crosses one of the player's own rings is picked out" {
   expect tab.is_visible("The red stretch goes through one of your rings.")
   expect ends(tab, ".risky") == "360 300 50 300"
 }
+
+test "a double click on the way to the Walk tool doesn't set off" {
+  tab = open_game()
+  player.draw_rash_walk(tab)
+  tab.click("Mark")
+  click_at(tab, 100.0, 100.0)
+  tab.double_click("Draw the walk")
+  expect tab.is_visible("Set off")
+}
