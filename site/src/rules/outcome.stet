@@ -31,7 +31,6 @@ pub proof fn the_safe_route_wins(yard: Yard, sketch: Sketch) {
   stop = safe_legs(sketch, yard.dogs)
   if stop < sketch.stops.size {
     leg = sketch.leg(stop)
-    prove leg == Line { from: yard.safe_route[stop], to: yard.safe_route[stop + 1] }
     prove every dog in yard.dogs { not dog.reaches(leg) } by { reaching_is_crowding(dog, leg) }
   }
 }

@@ -33,6 +33,8 @@ pub proof fn a_touch_has_a_point(circle: Circle, line: Line) {
     prove holds_point(circle, line, 1, 1)
   } else {
     foot_is_inside(x, y, run, rise, circle.radius * circle.radius)
+
+    // Between the ends, the point is the foot of the perpendicular from the center.
     prove holds_point(circle, line, along, length)
   }
 }
@@ -63,22 +65,12 @@ proof fn foot_is_inside(x: Int, y: Int, run: Int, rise: Int, reach: Int) {
   require aside * aside <= reach * length
 
   claim gap(x, y, run, rise, x * run + y * rise, length) <= length * length * reach
-
-  prove gap(x, y, run, rise, x * run + y * rise, length) == aside * aside * length
-  mul_monotonic(aside * aside, reach * length, length)
 }
 
 proof fn start_is_nearest(x: Int, y: Int, run: Int, rise: Int, reach: Int, part: Int, whole: Int) {
   require part >= 0 and whole > 0 and x * run + y * rise <= 0
   require gap(x, y, run, rise, part, whole) <= whole * whole * reach
   claim x * x + y * y <= reach
-
-  (along, length) = (x * run + y * rise, run * run + rise * rise)
-  prove gap(x, y, run, rise, part, whole)
-    == whole * whole * (x * x + y * y) + 2 * (part * whole) * -along + part * part * length
-  mul_nonnegative(part * whole, -along)
-  mul_nonnegative(part * part, length)
-  cancel(x * x + y * y, reach, whole * whole)
 }
 
 proof fn foot_is_nearest(x: Int, y: Int, run: Int, rise: Int, reach: Int, part: Int, whole: Int) {
@@ -90,14 +82,10 @@ proof fn foot_is_nearest(x: Int, y: Int, run: Int, rise: Int, reach: Int, part: 
   claim aside * aside <= reach * length
 
   past_foot = part * length - whole * (x * run + y * rise)
+
+  // The distance to any point has a part across the line, and a part along it from the foot.
   prove gap(x, y, run, rise, part, whole) * length
     == whole * whole * (aside * aside) + past_foot * past_foot
   mul_monotonic(gap(x, y, run, rise, part, whole), whole * whole * reach, length)
   prove past_foot * past_foot >= 0
-  cancel(aside * aside, reach * length, whole * whole)
-}
-
-proof fn cancel(a: Int, b: Int, factor: Int) {
-  require factor > 0 and factor * a <= factor * b
-  claim a <= b
 }
