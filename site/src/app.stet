@@ -15,28 +15,8 @@ import ./streets { Streets }
 import ./travel
 
 view Page() {
-  var shows_streets = false
-  var shows_help = false
-  live sound_label = if saved.settings.has_sound { "Turn sound off" } else { "Turn sound on" }
-
   <main on.keydown={keys.press_on_page(event)}>
-    <header>
-      <h1><img src="/icon.svg" alt=""/>"Dogs on Hidden Tethers"</h1>
-      <button class="ghost" aria-label="Streets" on.click={@shows_streets = true}>
-        <Icon name={icons.signpost}/><span class="wide-only">"Streets"</span>
-      </button>
-      <button class="ghost" aria-label="How to play" on.click={@shows_help = true}>
-        <Icon name={icons.book_open}/><span class="wide-only">"How to play"</span>
-      </button>
-      <button
-        class="ghost icon"
-        aria-label={@sound_label}
-        data-tip={@sound_label}
-        on.click={saved.toggle_sound()}
-      >
-        <Icon name={if saved.settings.has_sound { icons.volume_2 } else { icons.volume_x }}/>
-      </button>
-    </header>
+    <Masthead/>
     <Board/>
     <aside>
       <AddressLabel/>
@@ -50,11 +30,35 @@ view Page() {
         <Report/>
       }
     </aside>
-    if @shows_streets { <Streets on.close={@shows_streets = false}/> }
-    if @shows_help { <Help on.close={@shows_help = false}/> }
     <toasts.ToastList/>
     <tooltips.Tooltips/>
   </main>
+}
+
+view Masthead() {
+  var shows_streets = false
+  var shows_help = false
+  live sound_label = if saved.settings.has_sound { "Turn sound off" } else { "Turn sound on" }
+
+  <header>
+    <h1><img src="/icon.svg" alt=""/>"Dogs on Hidden Tethers"</h1>
+    <button class="ghost" aria-label="Streets" on.click={@shows_streets = true}>
+      <Icon name={icons.signpost}/><span class="wide-only">"Streets"</span>
+    </button>
+    <button class="ghost" aria-label="How to play" on.click={@shows_help = true}>
+      <Icon name={icons.book_open}/><span class="wide-only">"How to play"</span>
+    </button>
+    <button
+      class="ghost icon"
+      aria-label={@sound_label}
+      data-tip={@sound_label}
+      on.click={saved.toggle_sound()}
+    >
+      <Icon name={if saved.settings.has_sound { icons.volume_2 } else { icons.volume_x }}/>
+    </button>
+  </header>
+  if @shows_streets { <Streets on.close={@shows_streets = false}/> }
+  if @shows_help { <Help on.close={@shows_help = false}/> }
 }
 
 view AddressLabel() {

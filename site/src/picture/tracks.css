@@ -18,12 +18,8 @@ text { fill: var(--ink); font-weight: 700; text-anchor: middle; dominant-baselin
 .pivot { fill: var(--chalk); stroke: var(--ink); stroke-width: 2 }
 .wake { stroke: #d6f5a866; stroke-width: 9 }
 
-.bubble { font: 24px var(--font-heading); opacity: 0; animation: shout 1.6s }
+.bubble { font: 24px var(--font-heading); animation: shout 0.3s }
 
 @keyframes pop { from { scale: 0 } 60% { scale: 1.8 } }
 
-@keyframes shout {
-  from { scale: 0.5 }
-  10% { scale: 1.1; opacity: 1 }
-  18%, 80% { scale: 1; opacity: 1 }
-}
+@keyframes shout { from { scale: 0.5; opacity: 0 } 55% { scale: 1.1 } }
