@@ -6,6 +6,7 @@ with test_tabs
 test "the first yard shows its address and its mailboxes" {
   tab = open_tab("/")
   expect tab.is_visible("3 Puppy Lane")
+  expect tab.count(css(".log li")) == 15 and tab.count(css(".log .spare")) == 5
   expect tab.count(css(".mailbox")) == 2
   expect tab.count(css(".mailbox[transform='translate(624 144)']")) == 1
   expect tab.count(css(".mailbox[transform='translate(264 72)']")) == 1

@@ -43,3 +43,12 @@ test "hunches are found in the busiest yard, with every roll used" {
   wait(10s)
   expect tab.is_visible("63 of 63 rolls") and tab.count(css(".hunch.fitting")) >= 10
 }
+
+test "a hunch that a roll has ruled out is hidden at once, and comes back when it fits again" {
+  tab = open_game()
+  roll_across(tab, 200.0)
+  wait(5s)
+  expect tab.count(css(".hunch.fitting")) == 20
+  roll_across(tab, 345.0)
+  expect tab.count(css(".hunch.fitting")) < 20
+}

@@ -51,3 +51,15 @@ test "Escape puts a ring back where it was" {
   tab.pointer_up()
   expect ring(tab) == "translate(200 300) 100"
 }
+
+test "removing one ring keeps the other, and the walk says that a dog has none" {
+  tab = open_game("/?street=beagle&house=2")
+  tab.click("Mark")
+  drag(tab, (200.0, 300.0), (300.0, 300.0))
+  click_at(tab, 550.0, 150.0)
+  expect tab.texts(css(".rings li")) == ["A: 8 ft 4 in", "B: 9 ft 6 in"]
+  tab.click("Remove ring B")
+  expect ring(tab) == "translate(200 300) 100"
+  tab.click("Walk")
+  expect tab.is_visible("1 dog has no ring yet. Locating them all earns a stamp.")
+}

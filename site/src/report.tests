@@ -29,6 +29,7 @@ test "a safe walk past a dog that was marked in the wrong place earns one stamp"
   draw_safe_walk(tab)
   finish(tab)
   expect tab.is_visible("The mail got through!")
+  expect attributes(tab, ".ring", ["transform"]) == "translate(380 200)"
   expect tab.texts(css(".stamp.earned")) == ["Walked unbitten"]
   expect tab.texts(css(".dogs li"))
     == ["Biscuit on 12 ft 2 in Missed Stake 4 ft 4 in off, rope 6 in off."]

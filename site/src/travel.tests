@@ -1,4 +1,4 @@
-import test_tabs { css }
+import test_tabs { css, wait }
 import ./player { draw_rash_walk, draw_safe_walk, finish, logged_barks, open_game, roll_across }
 
 with test_tabs
@@ -9,6 +9,8 @@ test "a link opens its own yard" {
   expect tab.is_visible("2 Beagle Row")
     and tab.is_visible("Beware of 2 dogs, on 7 to 12 ft of rope.")
   player.drag(tab, (167.0, 393.0), (443.0, 134.0))
+  wait(1.2s)
+  expect tab.texts(css(".shout")) == ["Woof! Woof!"]
   roll_across(tab, 250.0)
   roll_across(tab, 100.0)
   expect logged_barks(tab) == ["2", "0", "1"]
@@ -60,4 +62,19 @@ test "a carrier who's caught is offered another yard on the same street" {
   expect not tab.is_visible("On to Beagle Row")
   tab.click("Another yard")
   expect tab.has_text(css("aside h2"), "Puppy Lane") and tab.count(css("#yard .patch")) == 0
+}
+
+test "the next yard starts with the cart, and ends with its own walk on show" {
+  tab = open_game()
+  tab.store(:local, "logbook", player.busiest_logbook())
+  draw_rash_walk(tab)
+  finish(tab)
+  tab.click("A safe route")
+  tab.click("Streets")
+  tab.click("Resume 1 Mastiff Hill")
+  expect tab.attribute("Roll", "aria-selected") == "true"
+  tab.click("Walk")
+  finish(tab)
+  expect tab.count(css(".swath")) == 1 and tab.count(css(".safe-route")) == 0
+  expect tab.is_visible("5 of 5 letters delivered. 63 rolls, par 42.")
 }
