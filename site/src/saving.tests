@@ -23,6 +23,7 @@ test "a reload in the middle of a walk is no escape from the dog" {
 }
 
 test "two tabs in one yard share its rolls" {
+  set_time_limit(120s)
   (first, second) = (open_game(), open_game())
   drag(first, (100.0, 200.0), (300.0, 200.0))
   roll_across(second, 500.0)

@@ -14,6 +14,7 @@ pub fn Sketch.walk_end(self) -> Point { @stops.last() else gate }
 // The part of the walk that ends at this stop.
 pub fn Sketch.leg(self, stop: Size) -> Line {
   require stop < @stops.size
+  claim result.from == ([gate] + @stops)[stop] and result.to == @stops[stop]
 
   Line { from: if stop == 0 { gate } else { @stops[stop - 1] }, to: @stops[stop] }
 }

@@ -28,6 +28,7 @@ pub fn Visit.can_roll(self) -> Bool {
 
 pub fn Visit.roll(edit self, line: Line) {
   claim identical(self, Visit { ..old self, rolls: @rolls })
+  claim if @has_set_off { @rolls == old @rolls }
   claim if old @can_roll() {
     @rolls == old @rolls + [Roll { line, barks: count_barks(@yard.dogs, line) }]
   } else {
