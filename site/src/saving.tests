@@ -1,5 +1,5 @@
-import test_tabs { css }
-import ./player { drag, draw_rash_walk, logged_barks, open_game, roll_across }
+import test_tabs { BrowserTab, css, open_blank_tab }
+import ./player { attributes, drag, draw_rash_walk, logged_barks, open_game, roll_across }
 
 with test_tabs
 
@@ -39,4 +39,40 @@ test "the game goes on if the browser can't save, or has saved nonsense" {
   roll_across(tab, 200.0)
   roll_across(tab, 400.0)
   expect logged_barks(tab) == ["1", "0"]
+}
+
+// A finished visit to 6 Beagle Row, in the text that the first release saves.
+const old_save = `{"entries":[{"address":{"street":"beagle","number":6},`
+  + `"lines":[{"from":{"x":0,"y":310},"to":{"x":720,"y":310}},`
+  + `{"from":{"x":0,"y":311},"to":{"x":720,"y":311}},`
+  + `{"from":{"x":290,"y":0},"to":{"x":290,"y":600}}],`
+  + `"sketch":{"rings":[{"stake":{"x":200,"y":450},"rope":100}],`
+  + `"stops":[{"x":288,"y":264},{"x":72,"y":240},{"x":48,"y":408},{"x":576,"y":96}]},`
+  + `"has_set_off":true}],"best":{"beagle":0}}`
+
+fn patches(tab: BrowserTab) -> List<Text> {
+  List.filled_by(tab.count(css(".patch")), index => {
+    attributes(tab, ".patch:nth-of-type({index + 1})", ["cx", "cy", "r"])
+  })
+}
+
+type Arrival = by_link | by_coming_back | by_reload | from_another_tab
+
+test "an old save meets the same dogs, however the page comes by it" {
+  tab = open_blank_tab()
+  arrival = each(Arrival.by_link, :by_coming_back, :by_reload, :from_another_tab)
+  if arrival is :by_reload | :from_another_tab { tab.visit("/?street=beagle&house=6") }
+  tab.store(:local, "logbook", old_save)
+  match arrival {
+    :by_link => tab.visit("/?street=beagle&house=6")
+    :by_coming_back => tab.visit("/")
+    :by_reload => tab.reload()
+    :from_another_tab => {}
+  }
+
+  expect patches(tab) == ["196 450 106", "420 176 134"]
+  expect tab.is_visible("2 of 3 letters delivered. 3 rolls, par 18.")
+  expect tab.texts(css(".dogs .badge")) == ["Located", "Missed"]
+  tab.click("My rolls")
+  expect tab.texts(css(".count")) == ["1", "0", "2"]
 }
