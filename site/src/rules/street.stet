@@ -32,8 +32,21 @@ pub const stake_spacing = 13 * foot
 
 const mailbox_spacing = 14 * foot
 
+// Whether these are the dogs that the street's sign warns of, with room between their stakes.
+pub spec fn Street.allows(self, dogs: [Dog]) -> Bool {
+  dogs.size == @dogs
+    and (every dog in dogs { @shortest <= dog.rope <= @longest })
+    and every later in 0..dogs.size {
+      every earlier in 0..later {
+        not dogs[earlier].stake.is_within(stake_spacing, dogs[later].stake)
+      }
+    }
+}
+
 // Lays out yards at random until one can be kept.
 pub fn Address.lay_out(self) -> Yard {
+  claim @street.allows(result.dogs) and result.mailboxes.size == @street.mailboxes
+
   var rng = random.stream(@number, Int(@street))
   loop {
     dogs = place_dogs(@street, edit rng) else continue
@@ -55,6 +68,8 @@ pub fn Street.random_dog(self, edit rng: Rng) -> Dog {
 }
 
 fn place_dogs(street: Street, edit rng: Rng) -> List<Dog>? {
+  claim if result is some(placed) { street.allows(placed) }
+
   var dogs = List<Dog>()
   for _ in 0..street.dogs {
     dog = street.random_dog(edit rng)

@@ -48,6 +48,9 @@ pub type Yard {
   }
 
 pub fn is_clear_of_fence(point: Point) -> Bool {
+  claim result
+    == (min(point.x, yard_width - point.x) >= 24 and min(point.y, yard_depth - point.y) >= 24)
+
   elbow_room <= point.x <= yard_width - elbow_room
     and elbow_room <= point.y <= yard_depth - elbow_room
 }
@@ -61,6 +64,15 @@ pub fn Yard.keep(
   take route: List<Point>,
 ) -> Yard? {
   claim if result is some(yard) { yard.dogs == dogs and yard.mailboxes == mailboxes }
+
+  // A good route is never turned down.
+  claim (result is not none)
+    == (route.first() == gate
+      and (every mailbox in mailboxes { route.has(mailbox) })
+      and (every corner in route { is_clear_of_fence(corner) })
+      and every i in 1..route.size {
+        every dog in dogs { not dog.crowds(Line { from: route[i - 1], to: route[i] }) }
+      })
 
   if route.first() != gate or not route.all(is_clear_of_fence) { return none }
   if not mailboxes.all(mailbox => route.has(mailbox)) { return none }
