@@ -26,8 +26,8 @@ view Page() {
       } else if game.play_finale.running {
         <p>"Off you go. Mind your ankles…"</p>
         <button autofocus on.click={game.skip_finale()}>"Skip to the end"</button>
-      } else {
-        <Report/>
+      } else if game.revealed is some(yard) {
+        <Report yard={yard}/>
       }
     </aside>
     <toasts.ToastList/>

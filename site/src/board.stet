@@ -21,7 +21,7 @@ fn point_under(event: PointerEvent) -> Point {
   point =
     Point.nearest(event.x * scale - F64(frame.sidewalk), event.y * scale - F64(frame.sidewalk))
   if hand.tool != :walk { return point }
-  game.current.yard.mailboxes.first_where(mailbox => post.is_on_mailbox(point, mailbox)) else point
+  game.current.mailboxes().first_where(mailbox => post.is_on_mailbox(point, mailbox)) else point
 }
 
 fn press(event: PointerEvent) {
@@ -58,7 +58,7 @@ pub view Board() {
       on.pointercancel={lift(event, is_interrupted: true)}
     >
       <g class="drawing">
-        if game.current.has_set_off { <Finale/> } else { <Survey/> }
+        if game.revealed is some(mown_yard) { <Finale yard={mown_yard}/> } else { <Survey/> }
       </g>
     </svg>
   </div>
@@ -71,7 +71,7 @@ view Survey() {
   <Tracks rolls={game.heard} rings={hand.draft.rings}/>
   <Rings rings={hand.draft.rings} has_handles={hand.tool == :mark}/>
   <Walk sketch={hand.draft}/>
-  for i, mailbox in game.current.yard.mailboxes key i {
+  for i, mailbox in game.current.mailboxes() key i {
     <Mailbox
       spot={Spot(mailbox)}
       state={if hand.draft.stops.has(mailbox) { :on_walk } else { :waiting }}

@@ -8,7 +8,7 @@ import ./picture/lawn { Lawn, WhereMown }
 import ./picture/post { Carrier, Mailbox, Pose }
 import ./picture/scenery { Fence }
 import ./picture/tracks { Tracks }
-import ./rules/yard { gate }
+import ./rules/yard { Yard, gate }
 import ./sound
 
 // What's drawn over the mown lawn.
@@ -28,11 +28,11 @@ task start_with_the_walk {
   @overlay = :walk
 }
 
-pub view Finale() {
+pub view Finale(yard: Yard) {
   live trail = game.trip.so_far(game.walked)
   live carrier = @trail.last() else Spot(gate)
-  live dogs = game.current.yard.dogs
-  live delivered = game.current.yard.mailboxes.filter(mailbox => @trail.has(Spot(mailbox)))
+  live dogs = yard.dogs
+  live delivered = yard.mailboxes.filter(mailbox => @trail.has(Spot(mailbox)))
   live straining = @dogs.count(dog => is_straining(dog, @carrier))
 
   task chime_at_mailboxes {
@@ -58,9 +58,9 @@ pub view Finale() {
   match @overlay {
     :walk => <Walk sketch={game.current.sketch}/>
     :rolls => <Tracks rolls={game.current.rolls} rings={[]}/>
-    :route => <SafeRoute corners={game.current.yard.safe_route}/>
+    :route => <SafeRoute corners={yard.safe_route}/>
   }
-  for i, mailbox in game.current.yard.mailboxes key i {
+  for i, mailbox in yard.mailboxes key i {
     <Mailbox
       spot={Spot(mailbox)}
       state={if @delivered.has(mailbox) { :delivered } else { :waiting }}

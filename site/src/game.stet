@@ -26,7 +26,8 @@ pub var cart_progress: F64? = none
 pub var walked = 1.0
 pub var mown = 1.0
 
-pub live trip = Journey(@current.sketch, @current.yard.dogs)
+pub live revealed = @current.revealed()
+pub live trip = Journey(@current.sketch, @revealed?.dogs else [])
 
 // Dogs are heard only once the cart has stopped, or the timing would show where they are.
 pub live heard =

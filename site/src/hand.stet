@@ -52,7 +52,7 @@ fn with_drag(take sketch: Sketch) -> Sketch {
   start = @pressed_at else return sketch
   if @held is some(held) { held.drag(edit sketch, start, @cursor) }
   if @tool == :walk {
-    for point in @trail + [@cursor] { sketch.walk_to(point, game.current.yard.mailboxes) }
+    for point in @trail + [@cursor] { sketch.walk_to(point, game.current.mailboxes()) }
   }
 
   sketch

@@ -11,7 +11,7 @@ var hunches = List<Hunch>()
 
 live clues = Clues {
   street: game.current.address.street,
-  mailboxes: game.current.yard.mailboxes,
+  mailboxes: game.current.mailboxes(),
   rolls: game.heard,
 }
 

@@ -75,7 +75,8 @@ pub fn busiest_logbook() -> Text {
     visit.roll(cart.aim(first, point(rng.below(720), rng.below(600))) else continue)
   }
 
-  visit.redraw(Sketch { rings: visit.yard.dogs, stops: visit.yard.safe_route[1..] })
+  hidden = visit.address.lay_out()
+  visit.redraw(Sketch { rings: hidden.dogs, stops: hidden.safe_route[1..] })
   book.write(visit)
   json.encode(book)
 }

@@ -2,16 +2,17 @@
 import ../finale { Overlay }
 import ../game
 import ../picture/kennel { Character, Portrait }
-import ../rules/outcome { locates }
+import ../rules/outcome { judge, locates }
 import ../rules/visit { Stamp }
-import ../rules/yard { Dog }
+import ../rules/yard { Dog, Yard }
 import ../travel
 import ../wording { feet_and_inches }
 import ./stamps { Stamps }
 
-pub view Report() {
-  live letters = game.current.yard.mailboxes.size
-  live delivered = game.current.outcome().delivered.size
+pub view Report(yard: Yard) {
+  live judged = judge(game.current.sketch, yard)
+  live letters = yard.mailboxes.size
+  live delivered = @judged.delivered.size
   live rolls = game.current.rolls.size.with_noun("roll", "rolls")
 
   <section class="report" aria-label="Report">
@@ -23,8 +24,12 @@ pub view Report() {
     </hgroup>
     <Stamps earned={game.current.stamps()}/>
     <ul class="dogs">
-      for i, dog in game.current.yard.dogs key i {
-        <DogRow dog={dog} character={Character(game.current.address, i)}/>
+      for i, dog in yard.dogs key i {
+        <DogRow
+          dog={dog}
+          character={Character(game.current.address, i)}
+          is_located={@judged.located.has(dog)}
+        />
       }
     </ul>
     <div class="segmented" role="group" aria-label="Show on the lawn">
@@ -35,12 +40,12 @@ pub view Report() {
       }
     </div>
   </section>
-  <Onward/>
+  <Onward is_caught={@judged.is_caught}/>
 }
 
-view Onward() {
+view Onward(is_caught: Bool) {
   live street = game.current.address.street
-  live promotion = if game.current.outcome().is_caught { none } else { @street.next() }
+  live promotion = if is_caught { none } else { @street.next() }
 
   <div class="onward">
     if @promotion is some(next) {
@@ -64,11 +69,11 @@ fn headline() -> Text {
   }
 }
 
-view DogRow(dog: Dog, character: Character) {
+view DogRow(dog: Dog, character: Character, is_located: Bool) {
   <li>
     <Portrait coat={character.coat}/>
     <div><b>{character.name}</b> <span class="muted">" on {feet_and_inches(dog.rope)}"</span></div>
-    if game.current.outcome().located.has(dog) {
+    if is_located {
       <span class="badge success">"Located"</span>
     } else {
       <span class="badge danger">"Missed"</span>

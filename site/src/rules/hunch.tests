@@ -29,7 +29,7 @@ fn survey(address: Address, rolls: Int) -> Int {
   for _ in 0..rolls {
     choices = List.filled_by(20, _ => random_line(edit rng))
     visit.roll(choices.min_by(line => agreement(line, hunches)) else panic("there are choices"))
-    clues = Clues { street: address.street, mailboxes: visit.yard.mailboxes, rolls: visit.rolls }
+    clues = Clues { street: address.street, mailboxes: visit.mailboxes(), rolls: visit.rolls }
     for edit hunch in hunches {
       for _ in 0..8 {
         hunch.rethink(clues, edit rng)
@@ -39,7 +39,7 @@ fn survey(address: Address, rolls: Int) -> Int {
   }
 
   typical = hunches.max_by(hunch => hunches.sum(other => dogs_shared(hunch, other.dogs)))
-  dogs_shared(typical else panic("there are hunches"), visit.yard.dogs)
+  dogs_shared(typical else panic("there are hunches"), address.lay_out().dogs)
 }
 
 test "following the hunches locates every dog within par, at the first house of each street" {

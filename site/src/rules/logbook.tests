@@ -4,7 +4,8 @@ const home = Address { street: :beagle, number: 5 }
 
 fn perfect_visit(address: Address) -> Visit {
   var visit = Visit(address)
-  visit.redraw(Sketch { rings: visit.yard.dogs, stops: visit.yard.safe_route[1..] })
+  hidden = address.lay_out()
+  visit.redraw(Sketch { rings: hidden.dogs, stops: hidden.safe_route[1..] })
   visit.set_off()
   visit
 }

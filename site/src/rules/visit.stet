@@ -1,15 +1,19 @@
 // A visit to one yard, from the first roll of the cart until the carrier sets off. Only the methods
 // here can change a visit, and each one claims that the yard stays as it was. So stakes never move.
 import ./cart { Roll }
-import ./geometry { Line }
-import ./outcome { Outcome }
+import ./geometry { Line, Point }
+import ./outcome { judge }
 import ./sketch { Sketch }
 import ./street { Address }
 import ./yard { Yard, count_barks }
 
 pub type Visit {
   pub readonly address: Address,
-  pub readonly yard: Yard,
+
+  // This is private so that the page can't give the dogs away. Anything public that reads it
+  // belongs in `only_the_counts_tell`.
+  yard: Yard,
+
   pub readonly rolls: List<Roll> = [],
   pub readonly sketch: Sketch = Sketch {},
   pub readonly has_set_off: Bool = false,
@@ -21,6 +25,15 @@ pub type Visit {
   claim @rolls.size <= @address.street.most_rolls()
 
 pub fn Visit.new(address: Address) -> Visit { Visit { address, yard: address.lay_out() } }
+
+pub fn Visit.mailboxes(self) -> [Point] { @yard.mailboxes }
+
+// The whole yard, once the grass is being mown.
+pub fn Visit.revealed(self) -> Yard? {
+  claim if @has_set_off { result == @yard } else { result is none }
+
+  if @has_set_off { @yard } else { none }
+}
 
 pub fn Visit.can_roll(self) -> Bool {
   not @has_set_off and @rolls.size < @address.street.most_rolls()
@@ -63,8 +76,6 @@ pub fn Visit.set_off(edit self) {
   if @mailboxes_left() == 0 { @has_set_off = true }
 }
 
-pub fn Visit.outcome(self) -> Outcome { outcome.judge(@sketch, @yard) }
-
 pub table Stamp | title: Str {
   delivered     | "Walked unbitten"
   located       | "Every dog located"
@@ -76,11 +87,23 @@ pub fn Visit.stamps(self) -> List<Stamp> {
   claim if not @has_set_off { result.is_empty() }
 
   if not @has_set_off { return [] }
-  judged = @outcome()
+  judged = judge(@sketch, @yard)
   has_every_dog = judged.located.size == @yard.dogs.size
   Stamp.all.filter(stamp => match stamp {
     :delivered => not judged.is_caught
     :located => has_every_dog
     :thrifty => not judged.is_caught and has_every_dog and @rolls.size <= @address.street.par
   })
+}
+
+// Until the carrier sets off, two visits that have had the same counts give the same answer to
+// every question, wherever their dogs are.
+pub proof fn only_the_counts_tell(one: Visit, other: Visit) {
+  require not one.has_set_off and not other.has_set_off
+  require one.address.street == other.address.street and one.yard.mailboxes == other.yard.mailboxes
+  require one.rolls == other.rolls and one.sketch == other.sketch
+
+  claim one.mailboxes() == other.mailboxes() and one.mailboxes_left() == other.mailboxes_left()
+  claim one.can_roll() == other.can_roll()
+  claim one.revealed() == other.revealed() and one.stamps() == other.stamps()
 }
