@@ -12,6 +12,8 @@ const slack = 20.0
 
 // There's nothing to grip in open grass once every dog has a ring.
 pub fn at(point: Point, rings: [Dog], street: Street) -> Grip? {
+  claim if result is some(:new_ring(_)) { rings.size < street.dogs }
+
   by_stake = least(rings, ring => ring.stake.distance(point), below: slack)
   if by_stake is some(index) { return :stake(index) }
 
@@ -33,6 +35,9 @@ fn least(rings: [Dog], measure: fn(Dog) -> F64, below: F64 = 0.0) -> Int? {
 }
 
 pub fn Grip.drag(self, edit sketch: Sketch, from: Point, to: Point) {
+  claim sketch.rings.size == old sketch.rings.size + (if self is :new_ring(_) { 1 } else { 0 })
+  claim sketch.stops == old sketch.stops
+
   match self {
     :new_ring(usual_rope) => {
       length = from.distance(to)

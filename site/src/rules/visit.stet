@@ -1,5 +1,5 @@
-// A visit to one yard, from the first roll of the cart until the carrier sets off. Only the methods
-// here can change a visit, and each one claims that the yard stays as it was. So stakes never move.
+// A visit to one yard, from the first roll of the cart until the carrier sets off. Only the code
+// here can make or change a visit.
 import ./cart { Roll }
 import ./geometry { Line, Point }
 import ./outcome { judge }
@@ -18,13 +18,35 @@ pub type Visit {
   pub readonly sketch: Sketch = Sketch {},
   pub readonly has_set_off: Bool = false,
 }
+  // Stakes never move. However a visit was made, changed or restored, it has its address's yard.
+  claim identical(@yard, @address.lay_out())
+
   // Every count that the player has been given is still true of the dogs.
   claim every roll in @rolls {
     roll.barks == @yard.dogs.count(dog => dog.reaches(roll.line))
   }
   claim @rolls.size <= @address.street.most_rolls()
+  claim if @has_set_off {
+    every mailbox in @yard.mailboxes { @sketch.stops.has(mailbox) }
+  }
 
-pub fn Visit.new(address: Address) -> Visit { Visit { address, yard: address.lay_out() } }
+  // No move changes the address or takes back a roll, and there are none after setting off.
+  claim every method {
+    @address == old @address and (old @rolls).is_prefix_of(@rolls)
+  }
+  claim every method {
+    if old @has_set_off { identical(self, old self) }
+  }
+
+// This lets other files' claims speak of the yard. No code can call it.
+pub spec fn Visit.hidden_yard(self) -> Yard { @yard }
+
+pub fn Visit.new(address: Address) -> Visit {
+  claim result.address == address and identical(result.yard, address.lay_out())
+  claim result.rolls.is_empty() and result.sketch == Sketch {} and not result.has_set_off
+
+  Visit { address, yard: address.lay_out() }
+}
 
 pub fn Visit.mailboxes(self) -> [Point] { @yard.mailboxes }
 

@@ -1,22 +1,20 @@
 import ./geometry { Point }
-import ./samples { line, point, two_dog_yard }
+import ./samples { line, point }
 import ./yard { Dog }
 
+// This yard's dogs are at (167, 393) on 117 inches, and (443, 134) on 93.
+const home = Address { street: :beagle, number: 2 }
+const par = home.street.par
+
+// This goes straight from one mailbox to the next.
+const rash_walk: List<Point> = [point(48, 216), point(168, 96), point(552, 72)]
+
 const safe_walk: List<Point> = [
-  Point { x: 360, y: 100 },
-  Point { x: 200, y: 100 },
-  Point { x: 520, y: 100 },
+  point(240, 96), point(168, 96), point(48, 216), point(504, 264), point(576, 144), point(552, 72),
 ]
 
-const rash_walk: List<Point> = [Point { x: 200, y: 100 }, Point { x: 520, y: 100 }]
-const par = street.Street.beagle.par
-
-fn sample_visit() -> Visit {
-  Visit { address: Address { street: :beagle, number: 1 }, yard: two_dog_yard() }
-}
-
 fn played(rolls: Int, rings: List<Dog>, stops: List<Point>) -> Visit {
-  var visit = sample_visit()
+  var visit = Visit(home)
   for _ in 0..rolls { visit.roll(line(0, 300, 720, 300)) }
   visit.redraw(Sketch { rings, stops })
   visit.set_off()
@@ -28,7 +26,7 @@ test "the cart wears out at half as much again as par" {
 }
 
 test "a walk that misses a mailbox can't be started" {
-  expect not played(0, [], [point(200, 100), point(200, 100)]).has_set_off
+  expect not played(0, [], [point(48, 216), point(168, 96), point(168, 96)]).has_set_off
 }
 
 test "nothing changes once the carrier has set off" (rolled: Line, sketch: Sketch) {
@@ -39,7 +37,7 @@ test "nothing changes once the carrier has set off" (rolled: Line, sketch: Sketc
 }
 
 test "each stamp is earned as its title says" {
-  dogs = two_dog_yard().dogs
+  dogs = home.lay_out().dogs
   expect played(par, dogs, safe_walk).stamps() == [:delivered, :located, :thrifty]
   expect played(par + 1, dogs, safe_walk).stamps() == [:delivered, :located]
   expect played(0, [dogs[0]], safe_walk).stamps() == [:delivered]
