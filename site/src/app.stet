@@ -14,6 +14,9 @@ import ./saved
 import ./streets { Streets }
 import ./travel
 
+// No handler saves a move without first looking for those of other tabs.
+claim never uses saved.write except [game.play]
+
 view Page() {
   <main on.keydown={keys.press_on_page(event)}>
     <Masthead/>

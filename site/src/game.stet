@@ -4,6 +4,7 @@ import ./picture/journey { Journey }
 import ./rules/geometry { Line }
 import ./rules/sketch { Sketch }
 import ./rules/street { Address }
+import ./rules/visit { Visit }
 import ./saved
 import ./sound
 import ./timing { Stopwatch }
@@ -15,6 +16,9 @@ const inches_walked_a_second = 210.0
 const most_seconds_to_walk = 12.0
 
 pub var current = saved.book.resume(travel.destination())
+
+// A sketch with more rings than this wouldn't be resumed.
+tested claim @current.sketch.rings.size <= @current.address.street.dogs
 
 // Drawing can be undone, but a roll can't, since it has already been heard.
 pub var history = undo.History<Sketch>.new()
@@ -47,10 +51,20 @@ pub fn catch_up() {
   if saved.book.has_visited(address) and saved.book.resume(address) != @current { open(address) }
 }
 
-pub fn roll(line: Line) {
-  if not @current.can_roll() { return }
-  @current.roll(line)
+// Makes a move and saves it. If this tab has missed another's moves, that would erase them, so it
+// shows those instead, and returns false.
+fn play(move: fn(edit Visit)) -> Bool {
+  shown = copy @current
+  saved.refresh()
+  if @current != shown { return false }
+
+  move(edit @current)
   saved.write(@current)
+  true
+}
+
+pub fn roll(line: Line) {
+  if not @current.can_roll() or not play(visit => visit.roll(line)) { return }
   sound.rumble()
   run_cart()
 }
@@ -76,10 +90,7 @@ pub fn redraw(sketch: Sketch) {
   keep(sketch)
 }
 
-fn keep(take sketch: Sketch) {
-  @current.redraw(sketch)
-  saved.write(@current)
-}
+fn keep(take sketch: Sketch) { _ = play(visit => visit.redraw(sketch)) }
 
 pub fn remove_ring(index: Int) {
   var sketch = copy @current.sketch
@@ -102,9 +113,7 @@ pub fn redo_drawing() {
 }
 
 pub fn set_off() {
-  @current.set_off()
-  saved.write(@current)
-  if @current.has_set_off { play_finale() }
+  if play(visit => visit.set_off()) and @current.has_set_off { play_finale() }
 }
 
 pub action play_finale() {

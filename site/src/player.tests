@@ -13,8 +13,8 @@ pub fn yard() -> Text { css("#yard") }
 
 // The first yard has a dog at (431, 192) on a rope of 146 inches, and mailboxes at (624, 144) and
 // (264, 72).
-pub fn open_game(address: Str = "/") -> BrowserTab {
-  tab = open_tab(address)
+pub fn open_game(address: Str = "/", browser: Str = "tab") -> BrowserTab {
+  tab = open_tab(address, browser: browser)
   tab.set_frame_rate(5)
   tab
 }

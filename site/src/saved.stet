@@ -9,6 +9,9 @@ live book_slot = storage.slot("logbook", Logbook {}, on.outside_change: game.cat
 
 pub live book = @book_slot.value
 
+// A tab that's frozen misses what the others save. This makes the game catch up with that.
+pub fn refresh() { @book_slot.read_again() }
+
 pub fn write(visit: Visit) { @book_slot.change(it => it.write(visit)) }
 
 pub data Settings { shows_hunches: Bool = true, has_sound: Bool = true }

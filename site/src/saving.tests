@@ -41,6 +41,15 @@ test "the game goes on if the browser can't save, or has saved nonsense" {
   expect logged_barks(tab) == ["1", "0"]
 }
 
+test "rolls that can't be saved aren't replaced by the last ones that were" {
+  tab = open_game()
+  roll_across(tab, 200.0)
+  tab.set_storage_full(true)
+  roll_across(tab, 400.0)
+  roll_across(tab, 100.0)
+  expect logged_barks(tab) == ["1", "0", "1"]
+}
+
 // A finished visit to 6 Beagle Row, in the text that the first release saves.
 const old_save = `{"entries":[{"address":{"street":"beagle","number":6},`
   + `"lines":[{"from":{"x":0,"y":310},"to":{"x":720,"y":310}},`

@@ -9,6 +9,9 @@ import ./saved
 
 const first_address = Address { street: :puppy, number: 3 }
 
+// However the visit has been replaced, it's to the yard in the address bar.
+tested claim linked_address() == game.current.address
+
 // The yard that the link names, or else the one that was last played.
 pub fn destination() -> Address {
   linked_address() else saved.book.entries.last()?.address else first_address

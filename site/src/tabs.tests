@@ -1,0 +1,77 @@
+// Several tabs share one logbook, and each replaces its visit when another has moved.
+import test_tabs { BrowserTab, css, wait }
+import ./player {
+  attributes, drag, draw_rash_walk, draw_safe_walk, finish, logged_barks, open_game, roll_across,
+  start_drag,
+}
+
+with test_tabs
+
+// Takes the steps in another tab, which this one doesn't hear of, as if it were frozen.
+fn while_frozen(tab: BrowserTab, steps: fn(BrowserTab)) {
+  other = open_game(tab.address(), browser: "other")
+  other.store(:local, "logbook", tab.stored(:local, "logbook"))
+  steps(other)
+  tab.store(:local, "logbook", other.stored(:local, "logbook"), is_heard: false)
+}
+
+test "a tab that missed the walk can't take it back for a second try" {
+  set_time_limit(120s)
+  tab = open_game()
+  draw_safe_walk(tab)
+  while_frozen(tab, other => {
+    other.click("Walk")
+    other.click("Clear")
+    draw_rash_walk(other)
+    finish(other)
+  })
+
+  button = each("Roll", "Clear", "Undo", "Set off")
+  tab.click(button)
+  if button == "Roll" { roll_across(tab, 500.0) }
+  expect tab.is_visible("Biscuit got you!")
+  tab.reload()
+  expect tab.is_visible("Biscuit got you!")
+}
+
+test "a tab that missed a change to the walk shows it, and doesn't set off on it unseen" {
+  set_time_limit(120s)
+  tab = open_game()
+  draw_safe_walk(tab)
+  while_frozen(tab, other => draw_rash_walk(other))
+  tab.click("Set off")
+  expect attributes(tab, ".swath", ["points"]).ends_with("200,300 264,72 624,144")
+  expect tab.is_enabled("Set off")
+}
+
+test "a tab that missed a roll shows it, and doesn't erase it" {
+  set_time_limit(120s)
+  tab = open_game()
+  while_frozen(tab, other => roll_across(other, 200.0))
+  roll_across(tab, 500.0)
+  expect logged_barks(tab) == ["1"]
+  roll_across(tab, 500.0)
+  expect logged_barks(tab) == ["1", "0"]
+  tab.reload()
+  expect logged_barks(tab) == ["1", "0"]
+}
+
+test "tabs that play different yards at once each keep their own rolls and dogs" {
+  set_time_limit(120s)
+  (first, second) = (open_game(), open_game("/?street=beagle&house=6"))
+  start_drag(first, (100.0, 450.0), (300.0, 450.0))
+  drag(second, (290.0, 100.0), (290.0, 300.0))
+  first.pointer_up()
+  drag(second, (100.0, 450.0), (300.0, 450.0))
+  wait(1.2s)
+  expect logged_barks(first) == ["0"] and logged_barks(second) == ["2", "1"]
+
+  first.reload()
+  second.reload()
+  expect logged_barks(first) == ["0"] and logged_barks(second) == ["2", "1"]
+
+  draw_rash_walk(first)
+  finish(first)
+  expect attributes(first, ".patch", ["cx", "cy", "r"]) == "431 192 146"
+  expect second.count(css(".patch")) == 0 and second.is_visible("6 Beagle Row")
+}
