@@ -10,6 +10,12 @@ import ./frame { Spot }
 pub data Journey { corners: List<Spot>, catcher: Int? = none }
 
 pub fn Journey.new(sketch: Sketch, dogs: [Dog]) -> Journey {
+  spec safe_count = safe_legs(sketch, dogs)
+
+  // The headline blames a dog only if the carrier is caught, and it's one that reaches that leg.
+  claim (result.catcher is none) == (safe_count == sketch.stops.size)
+  claim if result.catcher is some(index) { dogs[index].reaches(sketch.leg(safe_count)) }
+
   safe = safe_legs(sketch, dogs)
   corners = [Spot(gate)] + sketch.stops[..safe].map(stop => Spot(stop))
   if safe == sketch.stops.size { return Journey { corners } }

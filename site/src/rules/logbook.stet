@@ -32,6 +32,16 @@ pub fn Logbook.write(edit self, visit: Visit) {
   spec others = (old @entries).filter(entry => entry.address != visit.address)
   claim @entries[..@entries.size - 1] == others[(if others.size < 50 { 0 } else { 1 })..]
 
+  // A street's best never falls, and only rises to what a visit there has earned.
+  claim every other: Street {
+    @best_on(other)
+      == if other == visit.address.street {
+        max(old @best_on(other), visit.stamps().size)
+      } else {
+        old @best_on(other)
+      }
+  }
+
   (address, street) = (visit.address, visit.address.street)
   lines = visit.rolls.map(roll => roll.line)
   @entries.retain(entry => entry.address != address)

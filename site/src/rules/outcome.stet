@@ -1,6 +1,8 @@
 // What comes of a sketch when it meets the real dogs.
 import ./geometry { Line, Point, foot }
+import ./lengths { steps_add }
 import ./sketch { Sketch }
+import ./street { Address }
 import ./yard { Dog, Yard, reaching_is_crowding }
 
 // How many legs of the walk are finished before a dog gets to the carrier.
@@ -39,7 +41,33 @@ pub proof fn the_safe_route_wins(yard: Yard, sketch: Sketch) {
 pub const tolerance = 3 * foot
 
 pub fn locates(ring: Dog, dog: Dog) -> Bool {
+  spec x = ring.stake.x - dog.stake.x
+  spec y = ring.stake.y - dog.stake.y
+
+  claim result == (x * x + y * y <= 36 * 36 and dog.rope - 36 <= ring.rope <= dog.rope + 36)
+
   ring.stake.is_within(tolerance, dog.stake) and (ring.rope - dog.rope).abs() <= tolerance
+}
+
+// Nobody gets credit for two dogs by putting one ring between them.
+pub proof fn a_ring_locates_one_dog(address: Address, ring: Dog, earlier: Size, later: Size) {
+  spec dogs = address.lay_out().dogs
+
+  require earlier < later < dogs.size
+
+  claim not (locates(ring, dogs[earlier]) and locates(ring, dogs[later]))
+
+  (one, middle, other) = (dogs[earlier].stake, ring.stake, dogs[later].stake)
+  if locates(ring, dogs[earlier]) and locates(ring, dogs[later]) {
+    steps_add(
+      one.x - middle.x,
+      one.y - middle.y,
+      tolerance,
+      middle.x - other.x,
+      middle.y - other.y,
+      tolerance,
+    )
+  }
 }
 
 pub data Outcome { is_caught: Bool, delivered: List<Point>, located: List<Dog> }
@@ -53,6 +81,15 @@ pub fn judge(sketch: Sketch, yard: Yard) -> Outcome {
     result.delivered.has(mailbox)
       == (yard.mailboxes.has(mailbox) and sketch.stops[..safe_legs(sketch, yard.dogs)].has(mailbox))
   }
+
+  claim every dog: Dog {
+    result.located.has(dog)
+      == (yard.dogs.has(dog) and any ring in sketch.rings { locates(ring, dog) })
+  }
+
+  // The report and the stamps go by these sizes, so nothing may be listed twice.
+  claim result.located.size == yard.dogs.count(dog => result.located.has(dog))
+  claim result.delivered.size == yard.mailboxes.count(mailbox => result.delivered.has(mailbox))
 
   reached = sketch.stops[..safe_legs(sketch, yard.dogs)]
   Outcome {

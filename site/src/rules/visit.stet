@@ -2,7 +2,7 @@
 // here can make or change a visit.
 import ./cart { Roll }
 import ./geometry { Line, Point }
-import ./outcome { judge }
+import ./outcome { judge, locates }
 import ./sketch { Sketch }
 import ./street { Address }
 import ./yard { Yard, count_barks }
@@ -106,7 +106,23 @@ pub table Stamp | title: Str {
 
 // The last stamp needs the other two, or it could be had by not rolling at all.
 pub fn Visit.stamps(self) -> List<Stamp> {
+  spec is_unbitten = every stop in 0..@sketch.stops.size {
+    every dog in @yard.dogs { not dog.reaches(@sketch.leg(stop)) }
+  }
+
+  spec are_all_located = every dog in @yard.dogs {
+    any ring in @sketch.rings { locates(ring, dog) }
+  }
+
   claim if not @has_set_off { result.is_empty() }
+  claim result.has(:delivered) == (@has_set_off and is_unbitten)
+  claim result.has(:located) == (@has_set_off and are_all_located)
+  claim result.has(:thrifty)
+    == (result.has(:delivered) and result.has(:located) and @rolls.size <= @address.street.par)
+
+  // No stamp is given twice, or while a letter is still in the bag.
+  claim every stamp: Stamp { result.count(earned => earned == stamp) <= 1 }
+  claim if result.has(:delivered) { judge(@sketch, @yard).delivered == @yard.mailboxes }
 
   if not @has_set_off { return [] }
   judged = judge(@sketch, @yard)
