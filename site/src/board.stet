@@ -11,6 +11,7 @@ import ./picture/post { Carrier, Mailbox }
 import ./picture/scenery { Backdrop, Fence }
 import ./picture/tracks { Aim, RollingCart, Shout, Tracks }
 import ./rules/geometry { Point }
+import ./rules/sketch { target_of }
 import ./rules/yard { gate }
 
 // Only the first finger that's down draws.
@@ -20,8 +21,7 @@ fn point_under(event: PointerEvent) -> Point {
   scale = F64(frame.width) / event.width
   point =
     Point.nearest(event.x * scale - F64(frame.sidewalk), event.y * scale - F64(frame.sidewalk))
-  if hand.tool != :walk { return point }
-  game.current.mailboxes().first_where(mailbox => post.is_on_mailbox(point, mailbox)) else point
+  if hand.tool == :walk { target_of(point, game.current.mailboxes()) } else { point }
 }
 
 fn press(event: PointerEvent) {

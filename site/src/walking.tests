@@ -1,5 +1,5 @@
 import test_tabs { BrowserTab, css }
-import ./player { click_at, drag, ends, open_game, start_drag, yard }
+import ./player { click_at, drag, ends, finish, open_game, start_drag, yard }
 
 with test_tabs
 
@@ -59,4 +59,22 @@ test "a double click on the way to the Walk tool doesn't set off" {
   click_at(tab, 100.0, 100.0)
   tab.double_click("Draw the walk")
   expect tab.is_visible("Set off")
+}
+
+test "a corner of the safe route that's just above a mailbox stays where it's clicked" {
+  set_time_limit(120s)
+  tab = open_game("/?street=puppy&house=740")
+  tab.resize(each(1280, 390), 800)
+  tab.click("Walk")
+  for (x, y) in [(504.0, 240.0), (504.0, 96.0), (240.0, 96.0), (240.0, 144.0)] { click_at(tab, x, y) }
+  expect walk(tab) == "360,576 504,240 504,96 240,96 240,144"
+  finish(tab)
+  expect tab.is_visible("The mail got through!")
+}
+
+test "a ring that is started on a mailbox stays where it was clicked" {
+  tab = open_game()
+  tab.click("Mark")
+  click_at(tab, 264.0, 40.0)
+  expect tab.attribute(css(".ring"), "transform") == "translate(264 40)"
 }

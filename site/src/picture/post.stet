@@ -1,13 +1,7 @@
 // Drawings of the postal service. Each stands on the spot that it's given.
-import ../rules/geometry { Point }
 import ./frame { Spot }
 
 pub type MailboxState = waiting | on_walk | delivered
-
-// Whether a point is on the drawing of a mailbox, which stands taller than its place in the yard.
-pub fn is_on_mailbox(point: Point, mailbox: Point) -> Bool {
-  (point.x - mailbox.x).abs() <= 22 and 0 <= mailbox.y - point.y <= 50
-}
 
 pub view Mailbox(spot: Spot, state: MailboxState) {
   <g class="mailbox is-{state.name}" transform={spot.placement()}>

@@ -9,6 +9,22 @@ pub data Sketch { rings: List<Dog> = [], stops: List<Point> = [] }
 // A walk that comes this near to a mailbox turns aside to stop there.
 const mailbox_pull = 2 * foot
 
+// A mailbox is drawn standing above its place in the yard, at about this size. A safe route can
+// have a corner two feet to its side or four feet above it, and moving that corner to the mailbox
+// may send the walk into a dog. So these stop six inches short of those.
+const box_height = 42
+const box_half_width = 18
+
+// Where the walk should go when the pointer is here. Pointing at a mailbox's drawing means the
+// mailbox.
+pub fn target_of(point: Point, mailboxes: [Point]) -> Point {
+  mailboxes.first_where(mailbox => is_on_mailbox(point, mailbox)) else point
+}
+
+fn is_on_mailbox(point: Point, mailbox: Point) -> Bool {
+  (point.x - mailbox.x).abs() <= box_half_width and 0 <= mailbox.y - point.y <= box_height
+}
+
 pub fn Sketch.walk_end(self) -> Point { @stops.last() else gate }
 
 // The part of the walk that ends at this stop.
