@@ -66,7 +66,10 @@ test "a corner of the safe route that's just above a mailbox stays where it's cl
   tab = open_game("/?street=puppy&house=740")
   tab.resize(each(1280, 390), 800)
   tab.click("Walk")
-  for (x, y) in [(504.0, 240.0), (504.0, 96.0), (240.0, 96.0), (240.0, 144.0)] { click_at(tab, x, y) }
+  for (x, y) in [(504.0, 240.0), (504.0, 96.0), (240.0, 96.0), (240.0, 144.0)] {
+    click_at(tab, x, y)
+  }
+
   expect walk(tab) == "360,576 504,240 504,96 240,96 240,144"
   finish(tab)
   expect tab.is_visible("The mail got through!")

@@ -18,6 +18,14 @@ const box_half_width = 18
 // Where the walk should go when the pointer is here. Pointing at a mailbox's drawing means the
 // mailbox.
 pub fn target_of(point: Point, mailboxes: [Point]) -> Point {
+  claim if mailboxes.any(mailbox => is_on_mailbox(point, mailbox)) {
+    mailboxes.has(result) and is_on_mailbox(point, result)
+  } else {
+    result == point
+  }
+
+  claim (result.x - point.x).abs() <= 18 and 0 <= result.y - point.y <= 42
+
   mailboxes.first_where(mailbox => is_on_mailbox(point, mailbox)) else point
 }
 
@@ -39,8 +47,34 @@ pub fn Sketch.legs(self) -> List<Line> { List.filled_by(@stops.size, stop => @le
 
 pub fn Sketch.crosses_a_ring(self, leg: Line) -> Bool { @rings.any(ring => ring.reaches(leg)) }
 
+// Whether the point is within two feet of the line.
+pub spec fn is_beside(point: Point, line: Line) -> Bool {
+  Circle { center: point, radius: 24 }.touches(line)
+}
+
 // Takes the walk on to `target`, by way of any mailboxes that it passes and hasn't yet stopped at.
 pub fn Sketch.walk_to(edit self, target: Point, mailboxes: [Point]) {
+  spec aimed = Line { from: old @walk_end(), to: target }
+
+  // What's drawn stays as it is. Each new stop is the target, or a waiting mailbox on the way.
+  claim @rings == old @rings and (old @stops).is_prefix_of(@stops)
+  claim every i in old @stops.size..@stops.size {
+    @stops[i] == target
+      or (mailboxes.has(@stops[i])
+        and not (old @stops).has(@stops[i])
+        and is_beside(@stops[i], aimed))
+  }
+
+  // No mailbox on the way is missed, and nor is one that's the target.
+  claim every mailbox in mailboxes {
+    if is_beside(mailbox, aimed) { @stops.has(mailbox) }
+  }
+
+  claim if mailboxes.has(target) { @stops.has(target) }
+
+  // The target is dropped only if the walk ends within a foot of it, or two feet at a mailbox.
+  claim target.is_within(if mailboxes.has(@walk_end()) { 24 } else { 12 }, @walk_end())
+
   leg = Line { from: @walk_end(), to: target }
   passed = mailboxes
     .filter(mailbox => not @stops.has(mailbox))
