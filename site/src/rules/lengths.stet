@@ -1,21 +1,39 @@
-// Facts about the length of a step of (x, y), for the proofs. They compare squares, so that there
-// are no roots to take.
+// Facts about lengths, for the proofs. They compare squares, so that there are no roots to take.
 
-pub spec fn is_at_most(x: Int, y: Int, length: Int) -> Bool {
-  length >= 0 and x * x + y * y <= length * length
+// A step of (x, y), and the length that it's meant to stay within.
+pub spec data Step { x: Int, y: Int, limit: Int }
+
+pub spec fn Step.fits(self) -> Bool { @limit >= 0 and @x * @x + @y * @y <= @limit * @limit }
+
+pub spec fn Step.plus(self, other: Step) -> Step {
+  Step { x: @x + other.x, y: @y + other.y, limit: @limit + other.limit }
+}
+
+pub spec fn Step.times(self, factor: Int) -> Step {
+  Step { x: factor * @x, y: factor * @y, limit: factor * @limit }
+}
+
+pub proof fn steps_scale(step: Step, factor: Int) {
+  require step.fits() and factor >= 0
+  claim step.times(factor).fits()
+
+  mul_monotonic(step.x * step.x + step.y * step.y, step.limit * step.limit, factor * factor)
 }
 
 // The triangle inequality: two steps go no further than the sum of their lengths.
-pub proof fn steps_add(x: Int, y: Int, first: Int, u: Int, v: Int, second: Int) {
-  require is_at_most(x, y, first) and is_at_most(u, v, second)
-  claim is_at_most(x + u, y + v, first + second)
+pub proof fn steps_add(first: Step, second: Step) {
+  require first.fits() and second.fits()
+  claim first.plus(second).fits()
 
-  (along, aside) = (x * u + y * v, x * v - y * u)
-  prove along * along + aside * aside == (x * x + y * y) * (u * u + v * v)
+  first_squared = first.x * first.x + first.y * first.y
+  second_squared = second.x * second.x + second.y * second.y
+  along = first.x * second.x + first.y * second.y
+  aside = first.x * second.y - first.y * second.x
+  prove along * along + aside * aside == first_squared * second_squared
   prove aside * aside >= 0
-  mul_monotonic(x * x + y * y, first * first, u * u + v * v)
-  mul_monotonic(u * u + v * v, second * second, first * first)
-  roots_keep_order(along, first * second)
+  mul_monotonic(first_squared, first.limit * first.limit, second_squared)
+  mul_monotonic(second_squared, second.limit * second.limit, first.limit * first.limit)
+  roots_keep_order(along, first.limit * second.limit)
 }
 
 proof fn roots_keep_order(small: Int, large: Int) {

@@ -1,6 +1,6 @@
 // What comes of a sketch when it meets the real dogs.
 import ./geometry { Line, Point, foot }
-import ./lengths { steps_add }
+import ./lengths { Step, steps_add }
 import ./sketch { Sketch }
 import ./street { Address }
 import ./yard { Dog, Yard, reaching_is_crowding }
@@ -60,12 +60,8 @@ pub proof fn a_ring_locates_one_dog(address: Address, ring: Dog, earlier: Size, 
   (one, middle, other) = (dogs[earlier].stake, ring.stake, dogs[later].stake)
   if locates(ring, dogs[earlier]) and locates(ring, dogs[later]) {
     steps_add(
-      one.x - middle.x,
-      one.y - middle.y,
-      tolerance,
-      middle.x - other.x,
-      middle.y - other.y,
-      tolerance,
+      Step { x: one.x - middle.x, y: one.y - middle.y, limit: tolerance },
+      Step { x: middle.x - other.x, y: middle.y - other.y, limit: tolerance },
     )
   }
 }

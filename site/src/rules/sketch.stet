@@ -1,5 +1,6 @@
 // What the player draws on the yard: a ring for each dog that they think they've found, and a walk.
 // Nothing here knows where the dogs really are.
+import ./bending { a_bend_stays_safe }
 import ./geometry { Circle, Line, Point, foot }
 import ./yard { Dog, gate }
 
@@ -74,6 +75,13 @@ pub fn Sketch.walk_to(edit self, target: Point, mailboxes: [Point]) {
 
   // The target is dropped only if the walk ends within a foot of it, or two feet at a mailbox.
   claim target.is_within(if mailboxes.has(@walk_end()) { 24 } else { 12 }, @walk_end())
+
+  // None of that gets anyone bitten who aimed more than two feet clear of a dog.
+  claim every dog: Dog {
+    every i in old @stops.size..@stops.size { dog.crowds(aimed) or not dog.reaches(@leg(i)) }
+  } by {
+    a_bend_stays_safe(dog, aimed, @leg(i))
+  }
 
   leg = Line { from: @walk_end(), to: target }
   passed = mailboxes

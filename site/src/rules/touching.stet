@@ -18,8 +18,19 @@ pub spec fn gap(x: Int, y: Int, run: Int, rise: Int, part: Int, whole: Int) -> I
     + (whole * y - part * rise) * (whole * y - part * rise)
 }
 
+// The `part` and `whole` of the line's nearest point to the center.
+pub spec fn nearest_point(circle: Circle, line: Line) -> (Int, Int) {
+  opaque
+
+  (run, rise) = (line.to.x - line.from.x, line.to.y - line.from.y)
+  along = (circle.center.x - line.from.x) * run + (circle.center.y - line.from.y) * rise
+  length = run * run + rise * rise
+  if along <= 0 { (0, 1) } else if along >= length { (1, 1) } else { (along, length) }
+}
+
 pub proof fn a_touch_has_a_point(circle: Circle, line: Line) {
   require circle.touches(line)
+  claim holds_point(circle, line, nearest_point(circle, line).0, nearest_point(circle, line).1)
   claim any whole: Int {
     any part: Int { holds_point(circle, line, part, whole) }
   }
