@@ -16,8 +16,6 @@ pub spec fn Step.times(self, factor: Int) -> Step {
 pub proof fn steps_scale(step: Step, factor: Int) {
   require step.fits() and factor >= 0
   claim step.times(factor).fits()
-
-  mul_monotonic(step.x * step.x + step.y * step.y, step.limit * step.limit, factor * factor)
 }
 
 // The triangle inequality: two steps go no further than the sum of their lengths.
@@ -29,10 +27,11 @@ pub proof fn steps_add(first: Step, second: Step) {
   second_squared = second.x * second.x + second.y * second.y
   along = first.x * second.x + first.y * second.y
   aside = first.x * second.y - first.y * second.x
+
+  // By Lagrange's identity, `along` is at most the product of the two lengths.
   prove along * along + aside * aside == first_squared * second_squared
   prove aside * aside >= 0
   mul_monotonic(first_squared, first.limit * first.limit, second_squared)
-  mul_monotonic(second_squared, second.limit * second.limit, first.limit * first.limit)
   roots_keep_order(along, first.limit * second.limit)
 }
 

@@ -39,8 +39,10 @@ pub proof fn a_touch_has_a_point(circle: Circle, line: Line) {
   (x, y) = (circle.center.x - line.from.x, circle.center.y - line.from.y)
   (along, length) = (x * run + y * rise, run * run + rise * rise)
   if along <= 0 {
+    // The center is behind the start, so the point is the start.
     prove holds_point(circle, line, 0, 1)
   } else if along >= length {
+    // The center is beyond the end, so the point is the end.
     prove holds_point(circle, line, 1, 1)
   } else {
     foot_is_inside(x, y, run, rise, circle.radius * circle.radius)
