@@ -52,18 +52,16 @@ fn press_keys(tab: BrowserTab, keys: Str) {
   for key in keys.split(' ') { tab.press_in(player.yard(), key) }
 }
 
-test "aiming, barks and hunches are the same in two yards whose counts agree" {
+test "barks and hunches are the same in two yards whose counts agree" {
   set_time_limit(240s)
   expect_twins_alike((tab, house) => {
     tab.click("Turn sound off")
 
-    // This aims along y = 288, which is deep in one circle and grazes the other.
-    press_keys(tab, "up enter left left left")
-    var seen = whole_page(tab, house)
-    press_keys(tab, "enter")
+    // This rolls along y = 288, which is deep in one circle and grazes the other.
+    press_keys(tab, "up enter left left left enter")
     wait(1.2s)
     expect tab.texts(css(".shout")) == ["Woof!"]
-    seen += whole_page(tab, house)
+    var seen = whole_page(tab, house)
     wait(10s)
     expect logged_barks(tab) == ["1"] and tab.count(css(".hunch.fitting")) == 20
     seen + whole_page(tab, house)
@@ -88,13 +86,15 @@ test "nothing shows whether a ring is right or a walk is safe, before setting of
   })
 }
 
-test "a count that differs doesn't show until the cart has stopped" {
+test "a count that differs doesn't show while aiming, or until the cart has stopped" {
   set_time_limit(120s)
   expect_twins_alike((tab, house) => {
     tab.click("Turn sound off")
-    press_keys(tab, "enter left left left enter")
+    press_keys(tab, "enter left left left")
+    var seen = whole_page(tab, house)
+    press_keys(tab, "enter")
     wait(600ms)
-    seen = whole_page(tab, house)
+    seen += whole_page(tab, house)
     wait(1s)
     expect logged_barks(tab) == [if house == twin_houses.0 { "1" } else { "0" }]
     seen
