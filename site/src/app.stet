@@ -10,12 +10,13 @@ import ./panel/log { Log }
 import ./panel/report { Report }
 import ./panel/tools { Tools }
 import ./rules/geometry { foot }
+import ./rules/logbook { Logbook }
 import ./saved
 import ./streets { Streets }
 import ./travel
 
 // No handler saves a move without first looking for those of other tabs.
-claim never uses saved.write except [game.play]
+claim never uses Logbook.write except [game.play]
 
 view Page() {
   <main on.keydown={keys.press_on_page(event)}>

@@ -34,7 +34,11 @@ fn is_on_mailbox(point: Point, mailbox: Point) -> Bool {
   (point.x - mailbox.x).abs() <= box_half_width and 0 <= mailbox.y - point.y <= box_height
 }
 
-pub fn Sketch.walk_end(self) -> Point { @stops.last() else gate }
+pub fn Sketch.walk_end(self) -> Point {
+  claim result == ([gate] + @stops)[@stops.size]
+
+  @stops.last() else gate
+}
 
 // The part of the walk that ends at this stop.
 pub fn Sketch.leg(self, stop: Size) -> Line {
