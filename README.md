@@ -19,31 +19,66 @@ It's written in Stet, whose pages are experimental. It has only been tried in Ch
 
 ## The rules that it keeps
 
-**Proved,** in site/src/rules:
+The proofs are about site/src/rules, and cover calls that return. No proof says what the page draws.
 
-- **The bark count is exactly the number of dogs whose circles touch the cart's line,** with each dog counted once (visit.stet). A circle touches a line just when some point of the line is in it or on its rim (touching.stet). That's worked out in whole inches, with no rounding.
-- **A yard is kept only if a comfortably wide safe route reaches every mailbox.** The route starts at the gate, is more than two feet from every circle, and has its corners at least two feet from the fence. This is checked for every yard as it's made, and what's proved is that no yard can be made without passing (yard.stet).
-- **Stakes never move.** Rolling, drawing and setting off all leave a visit's yard as it was (visit.stet).
-- The carrier is caught if, and only if, the walk touches a dog's circle, and never on the yard's safe route (outcome.stet).
-- A walk can start only when it reaches every mailbox. After that, the rolls, the rings and the walk can't change (visit.stet).
+**The bark count is exactly the number of dogs whose circles touch the cart's line,** with each dog counted once.
 
-**Only tested:**
+- Proved of every roll in every visit (visit.stet). A circle touches a line just when some point of the line is in it or on its rim (touching.stet). That's worked out in whole inches, with no rounding.
+- Only tested: turning a drag into a line. Its ends are rounded to the inch, and that line is both drawn and counted.
 
-- That a yard is found for each of the 4,995 addresses, and that an address gives the same one each time.
-- Turning a drag into a line, a ring or a walk. A line's ends are rounded to the inch, and that line is both drawn and counted.
-- Which dogs count as located, and which stamps are earned.
+**The player learns only the counts,** until setting off. The address and the mailboxes show from the start, and the mailboxes are a clue too (see below).
+
+- Proved: until then, a visit doesn't hand over its yard, and what it tells the page depends on the dogs only through the counts (visit.stet). That proof names each question, so a new one has to be added to it.
+- Checked by the compiler: no view can read a visit's yard, or lay one out for itself. Only game.stet and the logbook can call a visit's moves to roll or set off (package.stet).
+- Only tested: that the page gives nothing away. Two yards with the same mailboxes and different dogs have the same text, elements, saves and common attributes, while aiming, rolling, marking and drawing a walk (secrecy.tests). Those yards have one dog each, and their sounds aren't compared.
+
+**A yard is kept only if a comfortably wide safe route reaches every mailbox.** The route starts at the gate, is more than two feet from every circle, and has its corners at least two feet from the fence.
+
+- Checked at run time, for every yard as it's made. What's proved is that no yard can be made without passing, and that every such route passes (yard.stet).
+- Proved: a yard has its street's numbers of dogs and mailboxes, and its ropes are in the street's range (street.stet).
+- Only tested, at all 4,995 addresses: that a yard is found. The proofs about visits assume so.
+
+**Stakes never move, and a link or a saved game always leads to the same dogs.**
+
+- Proved: every visit has the yard that's laid out for its address, and no move changes that address (visit.stet). Resuming an address gives its yard, whatever the logbook holds (logbook.stet).
+- Only tested: that the layout stays as it was published. street.tests has a fingerprint of the dogs and mailboxes at all 4,995 addresses, and saving.tests opens an old save. Run `stet test --js site/src/rules/street.tests` to try the fingerprints on the page's JavaScript too.
+- Only tested, after each event of every page test: that the visit being played is the one in the address bar.
+
+**A roll can't be taken back, and you get one try at the walk.**
+
+- Proved: no move removes a roll. A walk can start only when it reaches every mailbox, and after that no move changes anything (visit.stet).
+- Proved: a visit is resumed just as it was saved, if it has no more rings than dogs. Saving leaves other yards' entries alone, except for pushing out the oldest of 50 (logbook.stet).
+- Only tested: that the page never draws too many rings, the trip through the browser's storage, and catching up with other tabs. The compiler checks that every save goes through the function that catches up first (app.stet). Browsers have no lock on storage, so if two tabs move within a few milliseconds, one move may be lost.
+
+**The carrier is caught if, and only if, the walk touches a dog's circle.**
+
+- Proved, and so is that a walk whose stops are exactly the safe route's corners is never caught (outcome.stet). The dog that's picked to catch the carrier reaches the leg where the walk ends (picture/journey.stet).
+- Proved of each click (sketch.stet): its target is the point that was clicked, or the mailbox whose drawing that's on. It keeps the earlier stops, and adds only the target and the waiting mailboxes within two feet of the line to it. It misses none of those mailboxes, and ends within two feet of the target.
+- Proved: if the line to the target is more than two feet from a circle, none of the legs that the click adds touches that circle (bending.stet). That doesn't cover the move from a mailbox's drawing to the mailbox, which can be nearly four feet.
+- Only tested, at all 4,995 addresses: that the yard is won by dragging along its safe route, by clicking its corners, or by clicking five inches to one side of them all. Turning pixels into inches, and the order of the mailboxes on one leg, have only example tests.
+
+**Stamps are earned as "How to play" says.**
+
+- Proved: a dog is located just when some ring has its stake and its rope each right to within three feet, and one ring never locates two dogs (outcome.stet).
+- Proved: a finished visit earns one stamp just when no leg touches a circle, one just when every dog is located, and one just when it has both in no more rolls than par. An unfinished visit earns none (visit.stet). Saving a visit never lowers a street's best, and only raises it to what that visit earned (logbook.stet).
+
+**Only tested,** besides:
+
+- Where a drag puts a ring.
 - The hunches, and that following them can find every dog within par, at the first house of each street.
-- Saving, links, and all that the page draws and says. Page tests use a mouse, fingers and keys. No test listens to the sounds.
+- Links, and all that the page draws and says. Page tests use a mouse, fingers and keys. No test listens to the sounds.
 
 ## What the brief left open
 
 - You're told how many dogs there are, and the range that their ropes fall in.
+- The mailboxes are placed after the dogs. Each is more than two feet from every circle, and some dog reaches the straight line to it from the gate. The page doesn't say so, but a player who notices has a clue besides the counts.
 - Circles may overlap, or run into the fence. Only the part of a line that's inside the fence counts.
 - Barks come when the cart stops, so their timing gives nothing away.
 - The cart lasts for half as many rolls again as par. Drawing can be undone, but a roll can't.
 - You may set off without marking every dog, at the cost of two stamps.
-- A walk that passes within two feet of a waiting mailbox bends to stop there.
-- The browser keeps the last 50 yards that you played, and your best on each street. It saves moves and not dogs, so a change to how street.stet lays out yards would change saved games and shared links.
+- A walk that passes within two feet of a waiting mailbox bends to stop there. A click on a mailbox's drawing, up to 18 inches to its side and 42 above it, means that mailbox.
+- The browser keeps the last 50 yards that you played, and your best on each street. An older yard starts afresh. It saves moves and not dogs, so the way that yards are laid out mustn't change.
+- If a tab has missed another's moves in the same yard, its next move isn't made, and it shows those instead.
 
 ## The code
 
