@@ -50,3 +50,14 @@ test "a ring that's left half drawn is dropped when the focus leaves the yard" {
   tab.focus("Streets")
   expect tab.count(css(".ring")) == 0
 }
+
+// This mailbox is at (216, 264), and a dog reaches the grass behind its box.
+test "Enter on the box of a mailbox stops at the mailbox, and not behind it" {
+  tab = open_game("/?street=beagle&house=59")
+  tab.press("3")
+  press_times(tab, "left", 12)
+  press_times(tab, "up", 6)
+  expect attributes(tab, ".cursor", ["transform"]) == "translate(216 228)"
+  tab.press("enter")
+  expect attributes(tab, ".swath", ["points"]) == "360,576 216,264"
+}
