@@ -61,3 +61,27 @@ test "Enter on the box of a mailbox stops at the mailbox, and not behind it" {
   tab.press("enter")
   expect attributes(tab, ".swath", ["points"]) == "360,576 216,264"
 }
+
+// The cursor starts at (360, 300), and these strokes take it over a mailbox at (432, 336).
+test "the keys make the same moves as a pointer, with every tool, on and around a mailbox" {
+  set_time_limit(120s)
+  tool = each("Roll", "Mark", "Walk")
+  by_keys = open_game("/?street=terrier&house=1", browser: "keys")
+  by_pointer = open_game("/?street=terrier&house=1", browser: "pointer")
+  for tab in [by_keys, by_pointer] { tab.click(tool) }
+
+  var from = (360.0, 300.0)
+  for (right, down) in [(5, 0), (3, 0), (-2, 1), (0, 3)] {
+    by_keys.press_in(yard(), "enter")
+    press_times(by_keys, if right < 0 { "left" } else { "right" }, right.abs())
+    press_times(by_keys, "down", down)
+    by_keys.press("enter")
+
+    to = (from.0 + F64(12 * right), from.1 + F64(12 * down))
+    drag(by_pointer, from, to)
+    from = to
+
+    expect by_keys.stored(:local, "logbook") is not none
+    expect by_keys.stored(:local, "logbook") == by_pointer.stored(:local, "logbook")
+  }
+}
