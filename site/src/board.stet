@@ -11,7 +11,6 @@ import ./picture/post { Carrier, Mailbox }
 import ./picture/scenery { Backdrop, Fence }
 import ./picture/tracks { Aim, RollingCart, Shout, Tracks }
 import ./rules/geometry { Point }
-import ./rules/sketch { target_of }
 import ./rules/yard { gate }
 
 // Only the first finger that's down draws.
@@ -19,9 +18,7 @@ var held_pointer: Int? = none
 
 fn point_under(event: PointerEvent) -> Point {
   scale = F64(frame.width) / event.width
-  point =
-    Point.nearest(event.x * scale - F64(frame.sidewalk), event.y * scale - F64(frame.sidewalk))
-  if hand.tool == :walk { target_of(point, game.current.mailboxes()) } else { point }
+  Point.nearest(event.x * scale - F64(frame.sidewalk), event.y * scale - F64(frame.sidewalk))
 }
 
 fn press(event: PointerEvent) {

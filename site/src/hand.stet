@@ -4,7 +4,7 @@ import ./game
 import ./rules/cart
 import ./rules/geometry { Line, Point, foot, yard_depth, yard_width }
 import ./rules/grip
-import ./rules/sketch { Sketch }
+import ./rules/sketch { Sketch, target_of }
 
 pub table Tool | title: Str {
   roll         | "Roll"
@@ -22,7 +22,10 @@ pub var is_using_keys = false
 // Where the drag began, if there is one.
 var pressed_at: Point? = none
 
-// The points that the drag has passed through.
+// Where a walk to the cursor would go.
+live target = target_of(@cursor, game.current.mailboxes())
+
+// The targets that the drag has passed through.
 var trail = List<Point>()
 
 // A line can also be made with two clicks, and this is the first.
@@ -52,7 +55,7 @@ fn with_drag(take sketch: Sketch) -> Sketch {
   start = @pressed_at else return sketch
   if @held is some(held) { held.drag(edit sketch, start, @cursor) }
   if @tool == :walk {
-    for point in @trail + [@cursor] { sketch.walk_to(point, game.current.mailboxes()) }
+    for point in @trail + [@target] { sketch.walk_to(point, game.current.mailboxes()) }
   }
 
   sketch
@@ -66,15 +69,15 @@ pub fn pick_up(next: Tool) {
 pub fn press(point: Point) {
   @cursor = point
   @pressed_at = point
-  @trail = [point]
+  @trail = [@target]
 }
 
 pub fn move(point: Point) {
   @is_using_keys = false
   @cursor = point
 
-  if @trail.last() is some(latest) and not latest.is_within(trail_spacing, point) {
-    @trail.push(point)
+  if @trail.last() is some(latest) and not latest.is_within(trail_spacing, @target) {
+    @trail.push(@target)
   }
 
   // A real drag makes a line of its own, whatever was clicked before.
