@@ -1,5 +1,7 @@
 import test_tabs { BrowserTab, css }
 import ./player { click_at, drag, ends, finish, open_game, start_drag, yard }
+import ./picture/frame
+import ./rules/geometry { Point }
 
 with test_tabs
 
@@ -27,6 +29,26 @@ test "a click on the box of a mailbox counts, though it stands above its stone" 
   click_at(tab, 100.0, 40.0)
   click_at(tab, 264.0, 40.0)
   expect walk(tab) == "360,576 100,40 264,72"
+}
+
+// The top left and bottom right corners of each match, in the yard's inches.
+fn extents(tab: BrowserTab, selector: Str) -> List<(Point, Point)> {
+  picture = tab.bounding_box(yard())
+  (scale, sidewalk) = (F64(frame.width) / picture.width, F64(frame.sidewalk))
+  tab.bounding_boxes(css(selector)).map(box => {
+    (x, y) = ((box.x - picture.x) * scale - sidewalk, (box.y - picture.y) * scale - sidewalk)
+    (Point.nearest(x, y), Point.nearest(x + box.width * scale, y + box.height * scale))
+  })
+}
+
+test "a click on a mailbox's flag counts, and so does one on top of its box on a phone" {
+  (width, part) = each((1280, ".flag"), (390, ".box"))
+  tab = open_game()
+  tab.resize(width, 800)
+  tab.click("Walk")
+  (top_left, bottom_right) = extents(tab, ".mailbox {part}")[1]
+  click_at(tab, F64(top_left.x + bottom_right.x) / 2.0, F64(top_left.y + 3))
+  expect walk(tab) == "360,576 264,72"
 }
 
 test "a drag lays a winding walk, and is undone as one step" {
