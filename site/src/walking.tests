@@ -2,6 +2,8 @@ import test_tabs { BrowserTab, css }
 import ./player { click_at, drag, ends, finish, open_game, start_drag, yard }
 import ./picture/frame
 import ./rules/geometry { Point }
+import ./rules/samples { point }
+import ./rules/sketch { target_of }
 
 with test_tabs
 
@@ -49,6 +51,17 @@ test "a click on a mailbox's flag counts, and so does one on top of its box on a
   (top_left, bottom_right) = extents(tab, ".mailbox {part}")[1]
   click_at(tab, F64(top_left.x + bottom_right.x) / 2.0, F64(top_left.y + 3))
   expect walk(tab) == "360,576 264,72"
+}
+
+test "all of a mailbox's drawing means the mailbox, at any size of window" {
+  mailboxes = [point(624, 144), point(264, 72)]
+  tab = open_game()
+  for width in [320, 390, 560, 768, 1280, 2560] {
+    tab.resize(width, 900)
+    drawings = extents(tab, ".mailbox .upright")
+    expect drawings.map(corners => target_of(corners.0, mailboxes)) == mailboxes
+    expect drawings.map(corners => target_of(corners.1, mailboxes)) == mailboxes
+  }
 }
 
 test "a drag lays a winding walk, and is undone as one step" {
