@@ -7,12 +7,12 @@ pub view Mailbox(spot: Spot, state: MailboxState) {
   <g class="mailbox is-{state.name}" transform={spot.placement()}>
     <ellipse class="stone" rx="14" ry="9"/>
     <g class="upright">
-      <rect fill="#9a6b3f" x="-2.5" y="-18" width="5" height="18"/>
-      <path class="box" d="M-16 -17v-10a9 9 0 0 1 9 -9h14a9 9 0 0 1 9 9v10z"/>
-      <path class="door" d="M-16 -17v-10a7 9 0 0 1 14 0v10z"/>
-      <path class="flag" d="M7 -24v-21h10v7h-8v14z"/>
+      <rect fill="#9a6b3f" x="-2.5" y="-13" width="5" height="13"/>
+      <path class="box" d="M-16 -12v-10a9 9 0 0 1 9 -9h14a9 9 0 0 1 9 9v10z"/>
+      <path class="door" d="M-16 -12v-10a7 9 0 0 1 14 0v10z"/>
+      <path class="flag" d="M6 -19v-19h10v7h-8v12z"/>
       if state == :delivered {
-        <path class="letter" d="M-26 -33h18v12h-18zl9 7l9 -7l-9 7"/>
+        <path class="letter" d="M-26 -28h18v12h-18zl9 7l9 -7l-9 7"/>
       }
     </g>
   </g>

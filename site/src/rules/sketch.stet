@@ -10,7 +10,7 @@ pub data Sketch { rings: List<Dog> = [], stops: List<Point> = [] }
 // A walk that comes this near to a mailbox turns aside to stop there.
 const mailbox_pull = 2 * foot
 
-// A mailbox is drawn standing above its place in the yard, at about this size. A safe route can
+// A mailbox is drawn standing above its place in the yard, within this size. A safe route can
 // have a corner two feet to its side or four feet above it, and moving that corner to the mailbox
 // may send the walk into a dog. So these stop six inches short of those.
 const box_height = 42
