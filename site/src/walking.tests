@@ -1,4 +1,4 @@
-import test_tabs { BrowserTab, css }
+import test_tabs { BrowserTab, css, wait }
 import ./player { click_at, drag, ends, finish, open_game, start_drag, yard }
 import ./picture/frame
 import ./rules/geometry { Point }
@@ -108,6 +108,18 @@ test "a corner of the safe route that's just above a mailbox stays where it's cl
   expect walk(tab) == "360,576 504,240 504,96 240,96 240,144"
   finish(tab)
   expect tab.is_visible("The mail got through!")
+}
+
+test "a line that the cart found safe is safe to walk, though it passes a mailbox" {
+  tab = open_game()
+  drag(tab, (360.0, 576.0), (228.0, 0.0))
+  wait(1.2s)
+  expect tab.is_visible("Roll 1: silence. That line is safe.")
+
+  tab.click("Walk")
+  for (x, y) in [(228.0, 0.0), (560.0, 15.0), (624.0, 144.0)] { click_at(tab, x, y) }
+  finish(tab)
+  expect tab.texts(css(".report h3")) == ["The mail got through!"]
 }
 
 test "a ring that is started on a mailbox stays where it was clicked" {
