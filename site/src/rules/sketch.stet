@@ -87,6 +87,16 @@ pub fn Sketch.walk_to(edit self, target: Point, mailboxes: [Point]) {
     a_bend_stays_safe(dog, aimed, @leg(i))
   }
 
+  // A line that's safe stays safe, apart from the rounding of stops to whole inches. No yard has a
+  // dog that crowds a mailbox.
+  claim every dog: Dog {
+    every i in old @stops.size..@stops.size {
+      not dog.reaches(@leg(i))
+        or (Circle { center: dog.stake, radius: dog.rope + 2 }).touches(aimed)
+        or any mailbox in mailboxes { dog.crowds(Line { from: mailbox, to: mailbox }) }
+    }
+  }
+
   leg = Line { from: @walk_end(), to: target }
   passed = mailboxes
     .filter(mailbox => not @stops.has(mailbox))
