@@ -53,9 +53,9 @@ The proofs are about site/src/rules, and cover calls that return. No proof says 
 **The carrier is caught if, and only if, the walk touches a dog's circle.**
 
 - Proved, and so is that a walk whose stops are exactly the safe route's corners is never caught (outcome.stet). The dog that's picked to catch the carrier reaches the leg where the walk ends (picture/journey.stet).
-- Proved of each click (sketch.stet): its target is the point that was clicked, or the mailbox whose drawing that's on. It keeps the earlier stops, and adds only the target and the waiting mailboxes within two feet of the line to it. It misses none of those mailboxes, and ends within two feet of the target.
-- Proved: if the line to the target is more than two feet from a circle, none of the legs that the click adds touches that circle (bending.stet). That doesn't cover the move from a mailbox's drawing to the mailbox, which can be nearly four feet.
-- Only tested, at all 4,995 addresses: that the yard is won by dragging along its safe route, by clicking its corners, or by clicking five inches to one side of them all. Turning pixels into inches, and the order of the mailboxes on one leg, have only example tests.
+- Proved of each click (sketch.stet): its target is the point that was clicked, or the mailbox whose area that's in. It keeps the earlier stops, and adds only the target, the waiting mailboxes within two feet of the line to it, and the places where it turns aside for them. It misses none of those mailboxes, and ends within two feet of the target.
+- Proved: if the line to the target is more than two inches from a dog's circle, none of the legs that the click adds touches that circle (sketch.stet, street.stet). That doesn't cover the move from a mailbox's area to the mailbox, which can be nearly four feet.
+- Only tested, at all 4,995 addresses: that the yard is won by dragging along its safe route, by clicking its corners, or by clicking five inches to one side of them all. There are only example tests of turning pixels into inches, of the order of the mailboxes on one leg, that a mailbox is drawn within its area, and that keys do what a pointer does.
 
 **Stamps are earned as "How to play" says.**
 
@@ -76,7 +76,7 @@ The proofs are about site/src/rules, and cover calls that return. No proof says 
 - Barks come when the cart stops, so their timing gives nothing away.
 - The cart lasts for half as many rolls again as par. Drawing can be undone, but a roll can't.
 - You may set off without marking every dog, at the cost of two stamps.
-- A walk that passes within two feet of a waiting mailbox bends to stop there. A click on a mailbox's drawing, up to 18 inches to its side and 42 above it, means that mailbox.
+- A walk that passes within two feet of a waiting mailbox steps aside to it, and back. A click or Enter in a mailbox's area, up to 18 inches to its side and 42 above it, means that mailbox.
 - The browser keeps the last 50 yards that you played, and your best on each street. An older yard starts afresh. It saves moves and not dogs, so the way that yards are laid out mustn't change.
 - If a tab has missed another's moves in the same yard, its next move isn't made, and it shows those instead.
 

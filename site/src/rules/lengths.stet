@@ -18,6 +18,31 @@ pub proof fn steps_scale(step: Step, factor: Int) {
   claim step.times(factor).fits()
 }
 
+// Division rounds toward zero, which never lengthens a step, and moves its end by less than two.
+pub proof fn steps_divide(step: Step, divisor: Int, limit: Int) {
+  require divisor > 0 and step.limit == divisor * limit
+  claim Step {
+    x: step.x - divisor * (step.x / divisor),
+    y: step.y - divisor * (step.y / divisor),
+    limit: divisor * 2,
+  }.fits()
+
+  claim if step.fits() {
+    Step { x: step.x / divisor, y: step.y / divisor, limit }.fits()
+  }
+
+  squares_divide(step.x, divisor)
+  squares_divide(step.y, divisor)
+}
+
+proof fn squares_divide(number: Int, divisor: Int) {
+  require divisor > 0
+
+  spec rounded = divisor * (number / divisor)
+  claim rounded * rounded <= number * number
+  claim (number - rounded) * (number - rounded) <= divisor * divisor
+}
+
 // The triangle inequality: two steps go no further than the sum of their lengths.
 pub proof fn steps_add(first: Step, second: Step) {
   require first.fits() and second.fits()

@@ -1,6 +1,6 @@
 // What the player draws on the yard: a ring for each dog that they think they've found, and a walk.
 // Nothing here knows where the dogs really are.
-import ./bending { a_bend_stays_safe }
+import ./bending { a_leg_stays_safe, is_near, keeps_to, turning_for }
 import ./geometry { Circle, Line, Point, foot }
 import ./yard { Dog, gate }
 
@@ -52,40 +52,32 @@ pub fn Sketch.legs(self) -> List<Line> { List.filled_by(@stops.size, stop => @le
 
 pub fn Sketch.crosses_a_ring(self, leg: Line) -> Bool { @rings.any(ring => ring.reaches(leg)) }
 
-// Whether the point is within two feet of the line.
-pub spec fn is_beside(point: Point, line: Line) -> Bool {
-  Circle { center: point, radius: 24 }.touches(line)
-}
-
 // Takes the walk on to `target`, by way of any mailboxes that it passes and hasn't yet stopped at.
+// It steps aside to each and back, since a long leg to a mailbox could meet a dog that the line
+// itself misses.
 pub fn Sketch.walk_to(edit self, target: Point, mailboxes: [Point]) {
   spec aimed = Line { from: old @walk_end(), to: target }
 
-  // What's drawn stays as it is. Each new stop is the target, or a waiting mailbox on the way.
+  // What's drawn stays as it is. Each new stop is the target, a waiting mailbox on the way, or the
+  // place where the walk turns aside for one.
   claim @rings == old @rings and (old @stops).is_prefix_of(@stops)
   claim every i in old @stops.size..@stops.size {
-    @stops[i] == target
-      or (mailboxes.has(@stops[i])
-        and not (old @stops).has(@stops[i])
-        and is_beside(@stops[i], aimed))
+    @stops[i] == target or any mailbox in mailboxes {
+      not (old @stops).has(mailbox)
+        and is_near(mailbox, aimed, 24)
+        and (@stops[i] == mailbox or @stops[i] == turning_for(mailbox, aimed))
+    }
   }
 
   // No mailbox on the way is missed, and nor is one that's the target.
   claim every mailbox in mailboxes {
-    if is_beside(mailbox, aimed) { @stops.has(mailbox) }
+    if is_near(mailbox, aimed, 24) { @stops.has(mailbox) }
   }
 
   claim if mailboxes.has(target) { @stops.has(target) }
 
   // The target is dropped only if the walk ends within a foot of it, or two feet at a mailbox.
   claim target.is_within(if mailboxes.has(@walk_end()) { 24 } else { 12 }, @walk_end())
-
-  // None of that gets anyone bitten who aimed more than two feet clear of a dog.
-  claim every dog: Dog {
-    every i in old @stops.size..@stops.size { dog.crowds(aimed) or not dog.reaches(@leg(i)) }
-  } by {
-    a_bend_stays_safe(dog, aimed, @leg(i))
-  }
 
   // A line that's safe stays safe, apart from the rounding of stops to whole inches. No yard has a
   // dog that crowds a mailbox.
@@ -95,13 +87,28 @@ pub fn Sketch.walk_to(edit self, target: Point, mailboxes: [Point]) {
         or (Circle { center: dog.stake, radius: dog.rope + 2 }).touches(aimed)
         or any mailbox in mailboxes { dog.crowds(Line { from: mailbox, to: mailbox }) }
     }
+  } by {
+    a_leg_stays_safe(dog, @leg(i), aimed, mailboxes)
   }
 
-  leg = Line { from: @walk_end(), to: target }
+  line = Line { from: @walk_end(), to: target }
   passed = mailboxes
     .filter(mailbox => not @stops.has(mailbox))
-    .filter(mailbox => Circle { center: mailbox, radius: mailbox_pull }.touches(leg))
-  @stops.extend(passed.sorted_by(mailbox => mailbox.squared_distance(leg.from)))
+    .filter(mailbox => Circle { center: mailbox, radius: mailbox_pull }.touches(line))
+    .sorted_by(mailbox => mailbox.squared_distance(line.from))
+
+  for done, mailbox in passed {
+    invariant is_near(@walk_end(), aimed, 2)
+    invariant every earlier in passed[..done] { @stops.has(earlier) }
+    invariant every i in old @stops.size..@stops.size { keeps_to(@leg(i), aimed, mailboxes) }
+
+    turning = turning_for(mailbox, line)
+    if turning == mailbox {
+      @stops.push(mailbox)
+    } else {
+      @stops.extend([turning, mailbox, turning])
+    }
+  }
 
   is_at_mailbox = mailboxes.has(@walk_end())
   if not target.is_within(if is_at_mailbox { mailbox_pull } else { foot }, @walk_end()) {

@@ -5,17 +5,19 @@ import ./yard { Yard }
 
 const mailboxes: List<Point> = [Point { x: 360, y: 100 }, Point { x: 370, y: 400 }]
 
-test "a walk stops at the mailboxes that it passes, nearest first" {
+test "a walk steps aside to the mailboxes that it passes, nearest first" {
   var sketch = Sketch {}
   sketch.walk_to(point(360, 20), mailboxes)
-  expect sketch.legs()
-    == [line(360, 576, 370, 400), line(370, 400, 360, 100), line(360, 100, 360, 20)]
+  expect sketch.legs() == [
+    line(360, 576, 360, 400), line(360, 400, 370, 400), line(370, 400, 360, 400),
+    line(360, 400, 360, 100), line(360, 100, 360, 20),
+  ]
 }
 
-test "a walk that ends beside a mailbox ends on it" {
+test "a corner that's beside a mailbox is kept, and the mailbox gets its letter" {
   var sketch = Sketch {}
   sketch.walk_to(point(390, 410), mailboxes)
-  expect sketch.stops == [point(370, 400)]
+  expect sketch.stops == [point(390, 410), point(370, 400), point(390, 410)]
 }
 
 test "a mailbox that has had its letter no longer bends the walk" {

@@ -47,6 +47,11 @@ pub spec fn Street.allows(self, dogs: [Dog]) -> Bool {
 pub fn Address.lay_out(self) -> Yard {
   claim @street.allows(result.dogs) and result.mailboxes.size == @street.mailboxes
 
+  // It's always safe to step two feet aside to a mailbox.
+  claim every mailbox in result.mailboxes {
+    every dog in result.dogs { not dog.crowds(Line { from: mailbox, to: mailbox }) }
+  }
+
   var rng = random.stream(@number, Int(@street))
   loop {
     dogs = place_dogs(@street, edit rng) else continue
