@@ -45,6 +45,15 @@ test "a yard that's left half done is found again by Back, or from the list of s
   expect logged_barks(tab) == ["1"]
 }
 
+test "Undo in a yard that's only been looked at doesn't hide the one that's half done" {
+  tab = open_game()
+  roll_across(tab, 200.0)
+  tab.visit("/?street=puppy&house=4")
+  tab.press("ctrl+z")
+  tab.click("Streets")
+  expect tab.is_visible("Resume 3 Puppy Lane")
+}
+
 test "a safe walk leads on to the next street, and its stamp is remembered" {
   tab = open_game()
   draw_safe_walk(tab)
