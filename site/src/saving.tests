@@ -1,5 +1,7 @@
 import test_tabs { BrowserTab, css, open_blank_tab }
-import ./player { attributes, drag, draw_rash_walk, logged_barks, open_game, roll_across }
+import ./player {
+  attributes, click_at, drag, draw_rash_walk, finish, logged_barks, open_game, roll_across,
+}
 
 with test_tabs
 
@@ -48,6 +50,28 @@ test "rolls that can't be saved aren't replaced by the last ones that were" {
   roll_across(tab, 400.0)
   roll_across(tab, 100.0)
   expect logged_barks(tab) == ["1", "0", "1"]
+}
+
+type Progress = untouched | half_done | finished
+
+test "nothing is saved by a key or a click that leaves the visit as it was" {
+  set_time_limit(120s)
+  tab = open_game()
+  progress = each(Progress.untouched, :half_done, :finished)
+  if progress != :untouched { draw_rash_walk(tab) }
+  if progress == :finished { finish(tab) }
+
+  // With a later yard in the logbook, even saving the same visit again would change the order.
+  tab.visit("/?street=puppy&house=4")
+  roll_across(tab, 200.0)
+  tab.visit("/?street=puppy&house=3")
+  before = tab.stored(:local, "logbook")
+
+  for key in ["2", "3", "1", "left", "escape", "ctrl+z", "ctrl+shift+z"] {
+    tab.press_in(player.yard(), key)
+    if progress == :finished { click_at(tab, 100.0, 100.0) }
+    expect tab.stored(:local, "logbook") == before
+  }
 }
 
 // A finished visit to 6 Beagle Row, in the text that the first release saves.
