@@ -59,7 +59,9 @@ fn play(move: fn(edit Visit)) -> Bool {
   if @current != shown { return false }
 
   move(edit @current)
-  saved.write(@current)
+
+  // Saving makes this the yard to resume, which a move that changed nothing shouldn't do.
+  if @current != shown { saved.write(@current) }
   true
 }
 
