@@ -63,3 +63,12 @@ test "removing one ring keeps the other, and the walk says that a dog has none" 
   tab.click("Walk")
   expect tab.is_visible("1 dog has no ring yet. Locating them all earns a stamp.")
 }
+
+test "a double click removes one ring, and not the next one too" {
+  tab = open_game("/?street=beagle&house=2")
+  tab.click("Mark")
+  click_at(tab, 200.0, 300.0)
+  click_at(tab, 550.0, 150.0)
+  tab.double_click("Remove ring A")
+  expect tab.count(css(".ring")) == 1 and ring(tab) == "translate(550 150) 114"
+}
