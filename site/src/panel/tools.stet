@@ -64,7 +64,8 @@ view Marking() {
   </p>
   if not hand.draft.rings.is_empty() {
     <ul class="rings" tabindex="-1">
-      for i, ring in hand.draft.rings key i {
+      // A removal replaces every row, so that a second press can't remove the next ring too.
+      for i, ring in hand.draft.rings key "{i} of {hand.draft.rings.size}" {
         <li>
           "{ring_letter(i)}: {feet_and_inches(ring.rope)}"
           <button
