@@ -75,3 +75,19 @@ test "tabs that play different yards at once each keep their own rolls and dogs"
   expect attributes(first, ".patch", ["cx", "cy", "r"]) == "431 192 146"
   expect second.count(css(".patch")) == 0 and second.is_visible("6 Beagle Row")
 }
+
+// Once a save has failed, a tab won't save over another's logbook, even when there's room again.
+test "the page says so for just as long as a reload would lose moves" {
+  set_time_limit(120s)
+  (tab, other) = (open_game(), open_game("/?street=beagle&house=6"))
+  tab.set_storage_full(true)
+  roll_across(tab, 400.0)
+  tab.click("Dismiss")
+  tab.set_storage_full(false)
+  if each(false, true) { roll_across(other, 200.0) }
+  roll_across(tab, 200.0)
+
+  is_warned = tab.has_text(css("body"), "aren't being saved")
+  tab.reload()
+  expect is_warned == (logged_barks(tab) != ["0", "1"])
+}
