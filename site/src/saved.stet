@@ -8,6 +8,7 @@ import ./rules/visit { Visit }
 live book_slot = storage.slot("logbook", Logbook {}, on.outside_change: game.catch_up())
 
 pub live book = @book_slot.value
+pub live has_failed = @book_slot.has_failed
 
 // A tab that's frozen misses what the others save. This makes the game catch up with that.
 pub fn refresh() { @book_slot.read_again() }
