@@ -82,7 +82,9 @@ view AddressLabel() {
       "Beware of {@street.dogs.with_noun("dog", "dogs")}, on {@street.shortest / foot} to {@street.longest / foot} ft of rope."
     </p>
     if saved.has_failed {
-      <p class="danger">"Your moves aren't being saved, and will be lost when you leave this page."</p>
+      <p class="danger">
+        "Your moves aren't being saved, and will be lost when you leave this page."
+      </p>
     }
   </div>
 }

@@ -31,6 +31,9 @@ pub fn target_of(point: Point, mailboxes: [Point]) -> Point {
 }
 
 fn is_on_mailbox(point: Point, mailbox: Point) -> Bool {
+  claim result
+    == (mailbox.x - 18 <= point.x <= mailbox.x + 18 and mailbox.y - 42 <= point.y <= mailbox.y)
+
   (point.x - mailbox.x).abs() <= box_half_width and 0 <= mailbox.y - point.y <= box_height
 }
 

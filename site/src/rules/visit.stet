@@ -48,7 +48,12 @@ pub fn Visit.new(address: Address) -> Visit {
   Visit { address, yard: address.lay_out() }
 }
 
-pub fn Visit.mailboxes(self) -> [Point] { @yard.mailboxes }
+pub fn Visit.mailboxes(self) -> [Point] {
+  // The page shows every mailbox that the walk has to reach.
+  claim result == @yard.mailboxes
+
+  @yard.mailboxes
+}
 
 // The whole yard, once the grass is being mown.
 pub fn Visit.revealed(self) -> Yard? {

@@ -21,7 +21,7 @@ pub fn Dog.reaches(self, line: Line) -> Bool {
 // Whether the dog can come within elbow room of the line.
 pub fn Dog.crowds(self, line: Line) -> Bool {
   // The page promises two feet, so a change to `elbow_room` has to be a deliberate one.
-  claim if (Circle { center: @stake, radius: @rope + 24 }).touches(line) { result }
+  claim result == Circle { center: @stake, radius: @rope + 24 }.touches(line)
 
   Circle { center: @stake, radius: @rope + elbow_room }.touches(line)
 }
