@@ -42,8 +42,10 @@ pub proof fn a_leg_stays_safe(dog: Dog, leg: Line, aimed: Line, mailboxes: [Poin
     or any mailbox in mailboxes { dog.crowds(Line { from: mailbox, to: mailbox }) }
 
   if is_near(leg.from, aimed, 2) and is_near(leg.to, aimed, 2) {
+    // The leg runs along the aimed line.
     a_bend_stays_safe(dog, aimed, leg, 2)
   } else {
+    // The leg stays within two feet of a mailbox, which is a line of no length.
     end = if mailboxes.has(leg.to) { leg.to } else { leg.from }
     a_bend_stays_safe(dog, Line { from: end, to: end }, leg, 24)
   }
@@ -120,6 +122,7 @@ proof fn the_nearest_offset_is_short(circle: Circle, line: Line, part: Int, whol
   if circle.touches(line) {
     a_touch_has_a_point(circle, line)
     if part == 0 {
+      // At either end, the same point is written over a larger denominator.
       steps_scale(offset(circle, line, 0, 1), whole)
     } else if part == whole {
       steps_scale(offset(circle, line, 1, 1), whole)
