@@ -17,15 +17,6 @@ There are five streets, with one to five dogs, and each has 999 yards. A yard's 
 
 It's written in Stet, whose pages are experimental. It has only been tried in Chromium.
 
-## Questions for the owner
-
-- **Should the mailboxes be a clue?** Each is more than two feet from every circle, and some dog reaches the straight line to it from the gate. The page doesn't say so, but on Puppy Lane that rules out about nine in ten of the ways to stake the dog. Placing them freely would change the published yards.
-- **Should a click in a mailbox's area mean the mailbox?** It does, so a click that was meant for the grass behind it moves by up to four feet. In at least 420 yards that can swing a safe leg into a circle, as from (648, 24) to (318, 30) at 91 Puppy Lane. Taking clicks literally would instead get people bitten who meant the mailbox, in at least 191 yards.
-- **Should passing a mailbox count as delivering to it?** The walk now steps aside, from a place that's rounded to the inch. So a silent line that's within two inches of a circle can still end in a bite. Delivering from two feet away would make that exact.
-- **Should a line go through a point on the sidewalk?** That point now counts as the nearest one on the fence, which tilts a slanting drag. The tilted line shows while aiming.
-- **Should Resume offer older yards?** It offers only a street's latest, if that's unfinished. An earlier one needs its link, or Back.
-- **Do saves need sturdier storage?** A browser that's killed can lose its last minute of moves, and two tabs that save within milliseconds can lose one. `storage.records` would cover a crash and tabs in different yards, but old saves would have to be moved there.
-
 ## The rules that it keeps
 
 The proofs are about site/src/rules, and cover calls that return. No proof says what the page draws.
@@ -33,13 +24,18 @@ The proofs are about site/src/rules, and cover calls that return. No proof says 
 **The bark count is exactly the number of dogs whose circles touch the cart's line,** with each dog counted once.
 
 - Proved of every roll in every visit (visit.stet). A circle touches a line just when some point of the line is in it or on its rim (touching.stet). That's worked out in whole inches, with no rounding.
-- Only tested: turning a drag into a line. Its ends are rounded to the inch, and that line is both drawn and counted.
 
-**The player learns only the counts,** until setting off. The address and the mailboxes show from the start, and the mailboxes are a clue too (see above).
+**The cart runs along the line that the player drew,** through two points on the grass or beyond the fence, given by a drag or by two clicks. It runs from fence to fence, with its ends rounded to the inch, and the line that shows while aiming is the one that's rolled. If both points are on or beyond the same side of the fence, it runs along that side. Otherwise, a line that misses the yard or only meets a corner doesn't show, and costs no roll.
+
+- Only tested: turning a drag into a line.
+
+**The player learns only the counts,** until setting off. Nothing that the page shows or sounds tells which dogs barked. The address and the mailboxes show from the start.
 
 - Proved: until then, a visit doesn't hand over its yard, and what it tells the page depends on the dogs only through the counts (visit.stet). That proof names each question, so a new one has to be added to it.
 - Checked by the compiler: no view can read a visit's yard, or lay one out for itself. Only game.stet and the logbook can call a visit's moves to roll or set off (package.stet).
 - Only tested: that the page gives nothing away. Two yards with the same mailboxes and different dogs have the same text, elements, saves and common attributes, while aiming, rolling, marking and drawing a walk (secrecy.tests). Those yards have one dog each, and their sounds aren't compared.
+
+**The mailboxes are a clue, and "How to play" says so.** Each is more than two feet clear of every dog's circle, and some dog can reach the straight walk to it from the gate.
 
 **A yard is kept only if a comfortably wide safe route reaches every mailbox.** The route starts at the gate, is more than two feet from every circle, and has its corners at least two feet from the fence.
 
@@ -57,7 +53,7 @@ The proofs are about site/src/rules, and cover calls that return. No proof says 
 
 - Proved: no move removes a roll. A walk can start only when it reaches every mailbox, and after that no move changes anything (visit.stet).
 - Proved: a visit is resumed just as it was saved, if it has no more rings than dogs. Saving leaves other yards' entries alone, except for pushing out the oldest of 50 (logbook.stet).
-- Only tested: that the page never draws too many rings, the trip through the browser's storage, and catching up with other tabs. The compiler checks that every save goes through the function that catches up first (app.stet). Browsers have no lock on storage, so if two tabs move within a few milliseconds, one move may be lost. A tab that can't save doesn't catch up either, and a reload gives back its rolls and its walk.
+- Only tested: that the page never draws too many rings, the trip through the browser's storage, and catching up with other tabs. The compiler checks that every save goes through the function that catches up first (app.stet). Browsers have no lock on storage, so if two tabs move within a few milliseconds, one move may be lost. A browser that's killed can lose its last minute of moves. A tab that can't save doesn't catch up either, and a reload gives back its rolls and its walk.
 
 **The carrier is caught if, and only if, the walk touches a dog's circle.**
 
@@ -84,7 +80,9 @@ The proofs are about site/src/rules, and cover calls that return. No proof says 
 - Barks come when the cart stops, so their timing gives nothing away.
 - The cart lasts for half as many rolls again as par. Drawing can be undone, but a roll can't.
 - You may set off without marking every dog, at the cost of two stamps.
-- A walk that passes within two feet of a waiting mailbox steps aside to it, and back. A click or Enter in a mailbox's area, up to 18 inches to its side and 42 above it, means that mailbox.
+- Delivering means stepping to the mailbox. A walk that passes within two feet of a waiting one steps aside to it, and back, from a place that's rounded to the inch. So a silent line that's within two inches of a circle can still end in a bite.
+- A click or Enter in a mailbox's area, up to 18 inches to its side and 42 above it, means that mailbox, even if it was meant for the grass behind. That can swing a leg into a circle, but the walk shows before setting off, and can be undone.
+- Resume offers only a street's latest yard, if that's unfinished. An earlier one needs its link, or Back.
 - The browser keeps the last 50 yards that you played, and your best on each street. An older yard starts afresh. It saves moves and not dogs, so the way that yards are laid out mustn't change.
 - If the browser can't save, the game goes on, with a warning for as long as that lasts.
 - If a tab has missed another's moves in the same yard, its next move isn't made, and it shows those instead.
