@@ -1,5 +1,7 @@
 import test_tabs { css, wait }
-import ./player { click_at, drag, ends, logged_barks, open_game, roll_across, start_drag, yard }
+import ./player {
+  attributes, click_at, drag, ends, logged_barks, open_game, roll_across, start_drag, yard,
+}
 
 with test_tabs
 
@@ -82,4 +84,55 @@ test "a cart that's worn out rolls no more" {
   for _ in 0..16 { drag(tab, (100.0, 200.0), (300.0, 200.0)) }
   wait(2s)
   expect tab.is_visible("15 of 15 rolls") and logged_barks(tab).size == 15
+}
+
+test "a drag from sidewalk to sidewalk rolls the line that was drawn, and a reload keeps it" {
+  tab = open_game()
+  drag(tab, (-24.0, 424.0), (424.0, -24.0))
+  drag(tab, (-24.0, 76.0), (744.0, 460.0))
+  wait(2s)
+  for is_reloaded in [false, true] {
+    if is_reloaded { tab.reload() }
+    expect logged_barks(tab) == ["0", "1"]
+    expect ends(tab, ".track.barks-0") == "0 400 400 0"
+    expect ends(tab, ".track.barks-1") == "0 88 720 448"
+  }
+}
+
+test "a line goes through a click on the sidewalk" {
+  tab = open_game()
+  click_at(tab, -40.0, 100.0)
+  expect attributes(tab, ".pivot", ["cx", "cy"]) == "-40 100"
+  click_at(tab, 100.0, 240.0)
+  wait(2s)
+  expect ends(tab, ".track") == "0 140 460 600" and logged_barks(tab) == ["0"]
+}
+
+test "a drag that ends on the sidewalk shows the line that was drawn, and rolls it" {
+  tab = open_game()
+  start_drag(tab, (100.0, 240.0), (484.0, 624.0))
+  expect ends(tab, ".aim") == "0 140 460 600"
+  tab.pointer_up()
+  wait(2s)
+  expect ends(tab, ".track") == "0 140 460 600" and logged_barks(tab) == ["0"]
+}
+
+test "a drag down one sidewalk rolls along its fence" {
+  tab = open_game()
+  drag(tab, (-24.0, 100.0), (-10.0, 400.0))
+  wait(2s)
+  expect ends(tab, ".track") == "0 0 0 600" and logged_barks(tab) == ["0"]
+}
+
+test "a drag that passes outside a corner shows no line, and costs no roll" {
+  tab = open_game()
+
+  // Nor does it finish a line that a click began, or begin one for the next click to finish.
+  if each(false, true) { click_at(tab, 300.0, 300.0) }
+  start_drag(tab, (-44.0, 30.0), (30.0, -44.0))
+  expect tab.count(css(".aim")) == 0
+  tab.pointer_up()
+  expect tab.count(css(".cart")) == 0 and tab.count(css(".pivot")) == 0
+  wait(2s)
+  expect tab.is_visible("0 of 15 rolls")
 }
