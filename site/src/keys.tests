@@ -1,5 +1,5 @@
 import test_tabs { BrowserTab, css, wait }
-import ./player { attributes, drag, ends, logged_barks, open_game, start_drag, yard }
+import ./player { attributes, click_at, drag, ends, logged_barks, open_game, start_drag, yard }
 
 with test_tabs
 
@@ -84,4 +84,24 @@ test "the keys make the same moves as a pointer, with every tool, on and around 
     expect by_keys.stored(:local, "logbook") is not none
     expect by_keys.stored(:local, "logbook") == by_pointer.stored(:local, "logbook")
   }
+}
+
+test "the keys begin a line at the fence, when the pointer was left on the sidewalk" {
+  tab = open_game()
+  tab.point_at(yard(), -30.0, 100.0)
+  tab.press_in(yard(), "enter")
+  expect attributes(tab, ".cursor", ["transform"]) == "translate(0 100)"
+  press_times(tab, "right", 3)
+  press_times(tab, "down", 3)
+  expect ends(tab, ".aim") == "0 100 500 600"
+}
+
+test "Enter rolls the line that shows, when it's aimed by a pointer on the sidewalk" {
+  tab = open_game()
+  click_at(tab, 100.0, 240.0)
+  tab.point_at(yard(), 484.0, 624.0)
+  shown = ends(tab, ".aim")
+  tab.press("enter")
+  wait(2s)
+  expect ends(tab, ".track") == shown
 }

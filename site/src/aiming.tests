@@ -1,0 +1,92 @@
+// The cart runs along the line that was drawn. This aims all over the page, and measures in floats,
+// so that it shares no geometry with the rules.
+import random { Rng }
+import test_tabs { BrowserTab, css }
+import ./player { attributes, click_at, drag, ends, open_game, start_drag, yard }
+
+with test_tabs
+
+// Band 0 is the sidewalk before the grass, 1 is the grass, and 2 is the sidewalk after it.
+fn pick_in_band(band: Int, far_fence: Int, edit rng: Rng) -> F64 {
+  (low, high) = [(-40, 0), (1, far_fence - 1), (far_fence, far_fence + 40)][band]
+  F64(rng.between(low, high))
+}
+
+// The nine regions are the grass, the four sidewalks and their four corners.
+fn pick_in_region(region: Int, edit rng: Rng) -> (F64, F64) {
+  x = pick_in_band(region % 3, 720, edit rng)
+  (x, pick_in_band(region / 3, 600, edit rng))
+}
+
+// Where the cart should start and stop, as x, y, x and y, if it should roll at all.
+fn true_ends(first: (F64, F64), second: (F64, F64)) -> List<F64> {
+  var start = [first.0, first.1], step = [second.0 - first.0, second.1 - first.1]
+  var enters = -F64.infinity(), leaves = F64.infinity()
+  for axis, far_fence in [720.0, 600.0] {
+    (one, other) = (start[axis], start[axis] + step[axis])
+    if max(one, other) <= 0.0 or min(one, other) >= far_fence {
+      start[axis] = if one <= 0.0 { 0.0 } else { far_fence }
+      step[axis] = 0.0
+    } else if step[axis] != 0.0 {
+      (near, far) = (-one / step[axis], (far_fence - one) / step[axis])
+      enters = max(enters, min(near, far))
+      leaves = min(leaves, max(near, far))
+    }
+  }
+
+  if step[0].hypot(step[1]) <= 24.0 or enters >= leaves { return [] }
+  [enters, leaves].flat_map(steps => [start[0] + steps * step[0], start[1] + steps * step[1]])
+}
+
+fn line_shown(tab: BrowserTab, selector: Str) -> List<F64> {
+  if tab.count(css(selector)) == 0 { return [] }
+  ends(tab, selector).words().list().map(word => word.to_float() else panic("an end is a number"))
+}
+
+test "a line between any two regions shows where it was drawn, and is rolled there" {
+  set_time_limit(240s)
+  (region, is_dragged) = (each(0..9), each(true, false))
+  var rng = random.stream(region, if is_dragged { 0 } else { 1 })
+  var aimed = List<List<F64>>()
+  tab = open_game()
+
+  for other_region in 0..9 {
+    first = pick_in_region(region, edit rng)
+    second = pick_in_region(other_region, edit rng)
+    if is_dragged {
+      start_drag(tab, first, second)
+    } else {
+      click_at(tab, first.0, first.1)
+      tab.point_at(yard(), second.0, second.1)
+    }
+
+    (shown, wanted) = (line_shown(tab, ".aim"), true_ends(first, second))
+    expect shown.size == wanted.size
+    for i, inches in wanted { expect (shown[i] - inches).abs() < 0.501 }
+    if not shown.is_empty() { aimed.push(shown) }
+
+    if not is_dragged { tab.pointer_down() }
+    tab.pointer_up()
+
+    // A very short drag counts as a click, which would begin the next line.
+    tab.press("escape")
+  }
+
+  tab.reload()
+  expect tab.count(css(".track")) == aimed.size
+  for i, line in aimed {
+    expect line_shown(tab, ":nth-child({i + 1} of .track)") == line
+  }
+}
+
+test "for a ring or a walk, a point on the sidewalk means the nearest one on the fence" {
+  tab = open_game()
+  tab.click("Mark")
+  drag(tab, (-30.0, 100.0), (-10.0, 220.0))
+  expect attributes(tab, ".ring", ["transform"]) == "translate(0 100)"
+  expect tab.texts(css(".rings li")) == ["A: 10 ft 0 in"]
+
+  tab.click("Walk")
+  drag(tab, (-30.0, 500.0), (100.0, 630.0))
+  expect attributes(tab, ".swath", ["points"]) == "360,576 0,500 100,600"
+}
