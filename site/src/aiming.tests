@@ -18,20 +18,25 @@ fn pick_in_region(region: Int, edit rng: Rng) -> (F64, F64) {
   (x, pick_in_band(region / 3, 600, edit rng))
 }
 
+fn are_past_one_fence(inches: [F64], far_fence: F64) -> Bool {
+  inches.all(inch => inch <= 0.0) or inches.all(inch => inch >= far_fence)
+}
+
 // Where the cart should start and stop, as x, y, x and y, if it should roll at all.
 fn true_ends(first: (F64, F64), second: (F64, F64)) -> List<F64> {
-  var start = [first.0, first.1], step = [second.0 - first.0, second.1 - first.1]
+  var xs = [first.0, second.0], ys = [first.1, second.1]
+  if are_past_one_fence(xs, 720.0) or are_past_one_fence(ys, 600.0) {
+    for edit x in xs { x = x.clamp(0.0, 720.0) }
+    for edit y in ys { y = y.clamp(0.0, 600.0) }
+  }
+
+  (start, step) = ([xs[0], ys[0]], [xs[1] - xs[0], ys[1] - ys[0]])
   var enters = -F64.infinity(), leaves = F64.infinity()
   for axis, far_fence in [720.0, 600.0] {
-    (one, other) = (start[axis], start[axis] + step[axis])
-    if max(one, other) <= 0.0 or min(one, other) >= far_fence {
-      start[axis] = if one <= 0.0 { 0.0 } else { far_fence }
-      step[axis] = 0.0
-    } else if step[axis] != 0.0 {
-      (near, far) = (-one / step[axis], (far_fence - one) / step[axis])
-      enters = max(enters, min(near, far))
-      leaves = min(leaves, max(near, far))
-    }
+    if step[axis] == 0.0 { continue }
+    (near, far) = (-start[axis] / step[axis], (far_fence - start[axis]) / step[axis])
+    enters = max(enters, min(near, far))
+    leaves = min(leaves, max(near, far))
   }
 
   if step[0].hypot(step[1]) <= 24.0 or enters >= leaves { return [] }

@@ -10,21 +10,25 @@ import ./picture/invitation { Invitation }
 import ./picture/post { Carrier, Mailbox }
 import ./picture/scenery { Backdrop, Fence }
 import ./picture/tracks { Aim, RollingCart, Shout, Tracks }
-import ./rules/geometry { Point }
+import ./rules/geometry { Place }
 import ./rules/yard { gate }
 
 // Only the first finger that's down draws.
 var held_pointer: Int? = none
 
-fn point_under(event: PointerEvent) -> Point {
+fn place_under(event: PointerEvent) -> Place {
   scale = F64(frame.width) / event.width
-  Point.nearest(event.x * scale - F64(frame.sidewalk), event.y * scale - F64(frame.sidewalk))
+  Place { x: inches_past_fence(event.x, scale), y: inches_past_fence(event.y, scale) }
+}
+
+fn inches_past_fence(pixels: F64, scale: F64) -> Int {
+  (pixels * scale - F64(frame.sidewalk)).round().to_int() else panic("the board has a width")
 }
 
 fn press(event: PointerEvent) {
   if event.button != 0 or is_second_pointer(event) { return }
   @held_pointer = event.id
-  hand.press(point_under(event))
+  hand.press(place_under(event))
 }
 
 fn is_second_pointer(event: PointerEvent) -> Bool { (@held_pointer else event.id) != event.id }
@@ -50,7 +54,7 @@ pub view Board() {
       on.keydown={keys.press_on_yard(event)}
       on.blur={hand.cancel()}
       on.pointerdown={press(event)}
-      on.pointermove={if not is_second_pointer(event) { hand.move(point_under(event)) }}
+      on.pointermove={if not is_second_pointer(event) { hand.move(place_under(event)) }}
       on.pointerup={lift(event)}
       on.pointercancel={lift(event, is_interrupted: true)}
     >

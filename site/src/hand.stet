@@ -2,7 +2,7 @@
 // go, so one that's interrupted can simply be forgotten.
 import ./game
 import ./rules/cart
-import ./rules/geometry { Line, Point, foot, yard_depth, yard_width }
+import ./rules/geometry { Line, Place, Point, foot, yard_depth, yard_width }
 import ./rules/grip
 import ./rules/sketch { Sketch, target_of }
 
@@ -16,11 +16,16 @@ pub table Tool | title: Str {
 const trail_spacing = 2 * foot
 
 pub var tool = Tool.roll
-pub var cursor = Point { x: yard_width / 2, y: yard_depth / 2 }
 pub var is_using_keys = false
 
+// Where the hand points. The cart is aimed by this, even if it's beyond the fence.
+var pointer = Place { x: yard_width / 2, y: yard_depth / 2 }
+
+// Rings, walks and the keys stay inside the fence.
+pub live cursor = @pointer.nearest_point()
+
 // Where the drag began, if there is one.
-var pressed_at: Point? = none
+var pressed_at: Place? = none
 
 // Where a walk to the cursor would go.
 live target = target_of(@cursor, game.current.mailboxes())
@@ -29,7 +34,7 @@ live target = target_of(@cursor, game.current.mailboxes())
 var trail = List<Point>()
 
 // A line can also be made with two clicks, and this is the first.
-var pin: Point? = none
+var pin: Place? = none
 
 pub live pivot = if @tool == :roll and game.current.can_roll() {
   @pin else @pressed_at
@@ -37,11 +42,15 @@ pub live pivot = if @tool == :roll and game.current.can_roll() {
   none
 }
 
-pub live aimed_line = aim_from(@pivot)
+pub live aimed_line = if @pivot is some(pivot) { cart.aim(pivot, @pointer) } else { none }
+
+// A press that has moved this far is no click, even if its line misses the yard.
+live is_real_drag = @pressed_at is some(start) and cart.are_apart(start, @pointer)
 
 // What a drag has hold of, or would take hold of if it began here.
 pub live held = if @tool == :mark {
-  grip.at(@pressed_at else @cursor, game.current.sketch.rings, game.current.address.street)
+  start = @pressed_at else @pointer
+  grip.at(start.nearest_point(), game.current.sketch.rings, game.current.address.street)
 } else {
   none
 }
@@ -49,11 +58,9 @@ pub live held = if @tool == :mark {
 // The sketch as it would be if the drag were let go now.
 pub live draft = with_drag(game.current.sketch)
 
-fn aim_from(point: Point?) -> Line? { cart.aim(try point, @cursor) }
-
 fn with_drag(take sketch: Sketch) -> Sketch {
   start = @pressed_at else return sketch
-  if @held is some(held) { held.drag(edit sketch, start, @cursor) }
+  if @held is some(held) { held.drag(edit sketch, start.nearest_point(), @cursor) }
   if @tool == :walk {
     for point in @trail + [@target] { sketch.walk_to(point, game.current.mailboxes()) }
   }
@@ -66,27 +73,27 @@ pub fn pick_up(next: Tool) {
   @tool = next
 }
 
-pub fn press(point: Point) {
-  @cursor = point
-  @pressed_at = point
+pub fn press(place: Place) {
+  @pointer = place
+  @pressed_at = place
   @trail = [@target]
 }
 
-pub fn move(point: Point) {
+pub fn move(place: Place) {
   @is_using_keys = false
-  @cursor = point
+  @pointer = place
 
   if @trail.last() is some(latest) and not latest.is_within(trail_spacing, @target) {
     @trail.push(@target)
   }
 
   // A real drag makes a line of its own, whatever was clicked before.
-  if aim_from(@pressed_at) is not none { @pin = none }
+  if @is_real_drag { @pin = none }
 }
 
 pub fn release() {
   if @pressed_at is none { return }
-  first_click = if @pin is none and @aimed_line is none { @pivot } else { none }
+  first_click = if @pin is none and not @is_real_drag { @pivot } else { none }
   if @aimed_line is some(line) { game.roll(line) } else { game.redraw(@draft) }
   cancel()
   @pin = first_click
@@ -99,7 +106,7 @@ pub fn cancel() {
 }
 
 pub fn nudge(right: Int, down: Int) {
-  move(Point.nearest(F64(@cursor.x + right), F64(@cursor.y + down)))
+  move(Place(Point.nearest(F64(@cursor.x + right), F64(@cursor.y + down))))
   @is_using_keys = true
 }
 
@@ -108,6 +115,8 @@ pub fn nudge(right: Int, down: Int) {
 pub fn use_tool() {
   @is_using_keys = true
   if @pressed_at is not none { return release() }
-  press(@cursor)
+
+  // A line that's being aimed is rolled just as it shows.
+  press(if @pin is none { Place(@cursor) } else { @pointer })
   if @held is none { release() }
 }

@@ -4,7 +4,7 @@ import random
 import test_tabs { BrowserTab, css, open_tab, wait }
 import ./rules/cart
 import ./rules/logbook { Logbook }
-import ./rules/samples { point }
+import ./rules/samples { place }
 import ./rules/sketch { Sketch }
 import ./rules/street { Address }
 import ./rules/visit { Visit }
@@ -71,8 +71,8 @@ pub fn busiest_logbook() -> Text {
   var rng = random.new(1), book = Logbook {}
   var visit = Visit(Address { street: :mastiff, number: 1 })
   while visit.can_roll() {
-    first = point(rng.below(720), rng.below(600))
-    visit.roll(cart.aim(first, point(rng.below(720), rng.below(600))) else continue)
+    first = place(rng.below(720), rng.below(600))
+    visit.roll(cart.aim(first, place(rng.below(720), rng.below(600))) else continue)
   }
 
   hidden = visit.address.lay_out()

@@ -132,7 +132,7 @@ test "a drag that passes outside a corner shows no line, and costs no roll" {
   start_drag(tab, (-44.0, 30.0), (30.0, -44.0))
   expect tab.count(css(".aim")) == 0
   tab.pointer_up()
-  expect tab.count(css(".cart")) == 0 and tab.count(css(".pivot")) == 0
+  expect tab.count(css(".wake")) == 0 and tab.count(css(".pivot")) == 0
   wait(2s)
   expect tab.is_visible("0 of 15 rolls")
 }

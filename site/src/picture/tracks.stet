@@ -1,6 +1,6 @@
 // The lines that the cart has rolled along, each with a badge for its count of barks.
 import ../rules/cart { Roll }
-import ../rules/geometry { Line, Point, yard_depth, yard_width }
+import ../rules/geometry { Line, Place, yard_depth, yard_width }
 import ../rules/yard { Dog }
 import ./frame { Spot }
 import ./post { Cart }
@@ -73,7 +73,7 @@ view Badge(spot: Spot, barks: Size, unexplained: Int?) {
   </g>
 }
 
-pub view Aim(pivot: Point, line: Line?) {
+pub view Aim(pivot: Place, line: Line?) {
   if line is some(aimed) {
     <Stroke class="aim" line={aimed}/>
     <Cart spot={Spot(aimed.from)} degrees={heading(aimed)}/>

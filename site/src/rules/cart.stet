@@ -1,5 +1,5 @@
 // The cart's trial lines, and all that the player learns from them.
-import ./geometry { Line, Point, foot, yard_depth, yard_width }
+import ./geometry { Line, Place, Point, foot, yard_depth, yard_width }
 import ./yard { Dog, count_barks }
 
 pub data Roll { line: Line, barks: Size }
@@ -11,19 +11,51 @@ pub fn Roll.unexplained(self, dogs: [Dog]) -> Int { @barks - count_barks(dogs, @
 // Two points that are nearer than this don't show which way someone is aiming.
 pub const shortest_aim = 2 * foot
 
-// The line that passes through `first` and then `second`, from one fence to another.
-pub fn aim(first: Point, second: Point) -> Line? {
-  if first.is_within(shortest_aim, second) { return none }
-  Line { from: on_to_fence(second, first), to: on_to_fence(first, second) }
+pub fn are_apart(first: Place, second: Place) -> Bool {
+  (run, rise) = (second.x - first.x, second.y - first.y)
+  run * run + rise * rise > shortest_aim * shortest_aim
 }
 
-fn on_to_fence(from: Point, through: Point) -> Point {
+// The line that passes through `first` and then `second`, from one fence to another. If they're on
+// or beyond the same side of the fence, it runs along that side.
+pub fn aim(first: Place, second: Place) -> Line? {
+  (near_first, near_second) = (first.nearest_point(), second.nearest_point())
+  if are_on_one_side(near_first, near_second) {
+    line_through(Place(near_first), Place(near_second))
+  } else {
+    line_through(first, second)
+  }
+}
+
+fn are_on_one_side(first: Point, second: Point) -> Bool {
+  (first.x == second.x and (first.x == 0 or first.x == yard_width))
+    or (first.y == second.y and (first.y == 0 or first.y == yard_depth))
+}
+
+fn line_through(first: Place, second: Place) -> Line? {
+  if not are_apart(first, second) { return none }
+  line = Line { from: try way_out(second, first), to: try way_out(first, second) }
+
+  // A line that only meets a corner has no length to roll along.
+  if line.from == line.to { none } else { line }
+}
+
+// Where the line leaves the yard, unless it misses it.
+fn way_out(from: Place, through: Place) -> Point? {
   (run, rise) = (through.x - from.x, through.y - from.y)
-  steps = min(steps_to_fence(from.x, run, yard_width), steps_to_fence(from.y, rise, yard_depth))
-  Point.nearest(F64(from.x) + steps * F64(run), F64(from.y) + steps * F64(rise))
+  fence_x = if run > 0 { yard_width } else { 0 }
+  fence_y = if rise > 0 { yard_depth } else { 0 }
+  if inch_of_fence(from.y * run + (fence_x - from.x) * rise, run, yard_depth) is some(y) {
+    return Point { x: fence_x, y }
+  }
+
+  x = try inch_of_fence(from.x * rise + (fence_y - from.y) * run, rise, yard_width)
+  Point { x, y: fence_y }
 }
 
-fn steps_to_fence(position: Int, step: Int, far_fence: Int) -> F64 {
-  if step == 0 { return F64.infinity() }
-  F64((if step > 0 { far_fence } else { 0 }) - position) / F64(step)
+// The nearest inch to a fraction, if that's between 0 and the fence's length.
+fn inch_of_fence(numerator: Int, denominator: Int, length: Int) -> Int? {
+  (part, whole) = (if denominator < 0 { -numerator } else { numerator }, denominator.abs())
+  if whole == 0 or part < 0 or part > length * whole { return none }
+  (2 * part + whole) / (2 * whole)
 }

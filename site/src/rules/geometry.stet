@@ -11,6 +11,9 @@ pub type Radius = Int where 0 <= it <= yard_width
 
 pub data Point { x: Across, y: Down }
 
+// Somewhere that the player points to. Unlike a Point, it may be beyond the fence.
+pub data Place { x: Int, y: Int }
+
 // A line stops at its two ends.
 pub data Line { from: Point, to: Point }
 
@@ -20,6 +23,12 @@ pub data Circle { center: Point, radius: Radius }
 // The point of the yard that's nearest to a place, which may be outside the fence.
 pub fn Point.nearest(x: F64, y: F64) -> Point {
   Point { x: x.round().to_int_clamped(0, yard_width), y: y.round().to_int_clamped(0, yard_depth) }
+}
+
+pub fn Place.new(point: Point) -> Place { Place { x: point.x, y: point.y } }
+
+pub fn Place.nearest_point(self) -> Point {
+  Point { x: @x.clamp(0, yard_width), y: @y.clamp(0, yard_depth) }
 }
 
 pub fn Point.squared_distance(self, other: Point) -> Int {

@@ -1,3 +1,4 @@
+import ./geometry { Place }
 import ./outcome { locates }
 import ./street { Address }
 import ./visit { Visit }
@@ -5,8 +6,8 @@ import ./yard { count_barks }
 
 fn random_line(edit rng: Rng) -> Line {
   loop {
-    first = Point { x: rng.below(yard_width), y: rng.below(yard_depth) }
-    return cart.aim(first, Point { x: rng.below(yard_width), y: rng.below(yard_depth) })
+    first = Place { x: rng.below(yard_width), y: rng.below(yard_depth) }
+    return cart.aim(first, Place { x: rng.below(yard_width), y: rng.below(yard_depth) })
       else continue
   }
 }

@@ -1,8 +1,10 @@
 // Short ways for tests to write shapes, and a yard that's simple enough to work out by hand.
-import ./geometry { Across, Circle, Down, Line, Point, Radius }
+import ./geometry { Across, Circle, Down, Line, Place, Point, Radius }
 import ./yard { Dog, Rope, Yard, gate }
 
 pub fn point(x: Across, y: Down) -> Point { Point { x, y } }
+
+pub fn place(x: Int, y: Int) -> Place { Place { x, y } }
 
 pub fn line(from_x: Across, from_y: Down, to_x: Across, to_y: Down) -> Line {
   Line { from: point(from_x, from_y), to: point(to_x, to_y) }
