@@ -27,7 +27,9 @@ The proofs are about site/src/rules, and cover calls that return. No proof says 
 
 **The cart runs along the line that the player drew,** through two points on the grass or beyond the fence, given by a drag or by two clicks. It runs from fence to fence, with its ends rounded to the inch, and the line that shows while aiming is the one that's rolled. If both points are on or beyond the same side of the fence, it runs along that side. Otherwise, a line that misses the yard or only meets a corner doesn't show, and costs no roll.
 
-- Only tested: turning a drag into a line.
+- Proved of any two points in whole inches (cart.stet, crossing.stet): apart from a roll along the fence, the cart starts within half an inch of where their line comes into the yard, and stops within half an inch of where it leaves. A line across the grass is refused only if the points are within two feet of each other, or both its ends round to one corner.
+- Proved: two points on or beyond one side give that whole side, just when their nearest points on the fence are more than two feet apart.
+- Only tested: that the page hands over the points that the player gave, each to the nearest inch, and shows and rolls the line that comes back. aiming.tests drags and clicks between every two parts of the grass and the sidewalks.
 
 **The player learns only the counts,** until setting off. Nothing that the page shows or sounds tells which dogs barked. The address and the mailboxes show from the start.
 
