@@ -37,7 +37,9 @@ The proofs are about site/src/rules, and cover calls that return. No proof says 
 - Checked by the compiler: no view can read a visit's yard, or lay one out for itself. Only game.stet and the logbook can call a visit's moves to roll or set off (package.stet).
 - Only tested: that the page gives nothing away. Two yards with the same mailboxes and different dogs have the same text, elements, saves and common attributes, while aiming, rolling, marking and drawing a walk (secrecy.tests). Those yards have one dog each, and their sounds aren't compared.
 
-**The mailboxes are a clue, and "How to play" says so.** Each is more than two feet clear of every dog's circle, and some dog can reach the straight walk to it from the gate.
+**The mailboxes are a clue, and "How to play" says so.** Each is more than two feet clear of every dog's circle, and some dog can reach the straight walk to it from the gate. The hunches use only the first of those facts.
+
+- Proved of every yard that's laid out (street.stet). What the help says is only tested.
 
 **A yard is kept only if a comfortably wide safe route reaches every mailbox.** The route starts at the gate, is more than two feet from every circle, and has its corners at least two feet from the fence.
 

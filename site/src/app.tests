@@ -27,6 +27,24 @@ test "the help gives the rules' own numbers, and closes" {
   expect tab.count(css("dialog")) == 0
 }
 
+test "the help gives both facts about the mailboxes, on a desk and on a phone" {
+  (width, height) = each((1280, 800), (360, 700))
+  tab = open_tab("/")
+  tab.resize(width, height)
+  tab.click("How to play")
+
+  for fact in [
+    "Each mailbox is more than two feet clear of every dog's circle",
+    "some dog can reach the straight walk to it from the gate",
+  ] {
+    box = tab.bounding_box(css("dialog p", showing: fact))
+    expect 0.0 <= box.x and box.x + box.width <= F64(width) and box.y + box.height <= F64(height)
+  }
+
+  tab.click("Back to the yard")
+  expect tab.count(css("dialog")) == 0
+}
+
 test "the busiest yard fits a phone, with its tools in sight" {
   tab = player.open_game("/?street=mastiff&house=1")
   tab.resize(360, 700)

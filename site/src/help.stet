@@ -26,6 +26,9 @@ pub view Help(on.close) {
       </li>
     </ol>
     <p>
+      "The mailboxes are a clue. Each mailbox is more than two feet clear of every dog's circle, and some dog can reach the straight walk to it from the gate."
+    </p>
+    <p>
       "There's a stamp for a safe walk, one for locating every dog, and one for doing both in no more rolls than par."
     </p>
     <details>

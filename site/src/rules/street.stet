@@ -52,6 +52,11 @@ pub fn Address.lay_out(self) -> Yard {
     every dog in result.dogs { not dog.crowds(Line { from: mailbox, to: mailbox }) }
   }
 
+  // "How to play" gives that as a clue, and this too.
+  claim every mailbox in result.mailboxes {
+    any dog in result.dogs { dog.reaches(Line { from: gate, to: mailbox }) }
+  }
+
   var rng = random.stream(@number, Int(@street))
   loop {
     dogs = place_dogs(@street, edit rng) else continue
