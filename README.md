@@ -75,7 +75,7 @@ The proofs are about site/src/rules, and cover calls that return. No proof says 
 
 - Where a drag puts a ring.
 - The hunches, and that following them can find every dog within par, at the first house of each street.
-- Links, and all that the page draws and says. Page tests use a mouse, fingers and keys. No test listens to the sounds.
+- Links, and all that the page draws and says. Page tests use a mouse, fingers and keys. They hear the tones that go to the speaker, but not what the browser makes of them.
 
 ## What the brief left open
 
@@ -93,7 +93,7 @@ The proofs are about site/src/rules, and cover calls that return. No proof says 
 
 ## The code
 
-In site/src, rules/ has the game, with no vars or views. picture/ draws the yard, and panel/ is the envelope beside it. game.stet holds the visit that's being played, and hand.stet turns presses into moves.
+In site/src, rules/ has the game, with no vars or views. picture/ draws the yard, and panel/ is the envelope beside it. game.stet holds the visit that's being played, hand.stet turns presses into moves, and speaker.stet alone makes sound.
 
 The page uses Stet's look, icons, tabs, dialogs, toasts, tooltips, shortcuts and undo. It leaves out these parts:
 

@@ -11,4 +11,7 @@ limits site
   only site/src/game, site/src/rules/logbook may use site/src/rules/visit.Visit.set_off
   only site/src/game may use site/src/rules/logbook.Logbook.resume
 
+  // No sound goes round the port that the tests listen to.
+  only site/src/speaker may use Media
+
 ui site/

@@ -12,8 +12,11 @@ import ./panel/tools { Tools }
 import ./rules/geometry { foot }
 import ./rules/logbook { Logbook }
 import ./saved
+import ./speaker { Speaker, WebAudio }
 import ./streets { Streets }
 import ./travel
+
+with Speaker = WebAudio {}
 
 // No handler saves a move without first looking for those of other tabs.
 claim never uses Logbook.write except [game.play]

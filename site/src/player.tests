@@ -8,6 +8,14 @@ import ./rules/samples { place }
 import ./rules/sketch { Sketch }
 import ./rules/street { Address }
 import ./rules/visit { Visit }
+import ./speaker { Speaker, Tone }
+
+// This takes the speaker's place, and remembers what was played.
+pub data Ear { tones: List<Tone> = [] }
+
+pub Ear is Speaker {
+  fn play(edit self, tone: Tone) { @tones.push(tone) }
+}
 
 pub fn yard() -> Text { css("#yard") }
 
