@@ -35,7 +35,7 @@ The proofs are about site/src/rules, and cover calls that return. No proof says 
 
 - Proved: until then, a visit doesn't hand over its yard, and what it tells the page depends on the dogs only through the counts (visit.stet). That proof names each question, so a new one has to be added to it.
 - Checked by the compiler: no view can read a visit's yard, or lay one out for itself. Only game.stet and the logbook can call a visit's moves to roll or set off (package.stet).
-- Only tested: that the page gives nothing away. Two yards with the same mailboxes and different dogs have the same text, elements, saves and common attributes, while aiming, rolling, marking and drawing a walk (secrecy.tests). Those yards have one dog each, and their sounds aren't compared.
+- Only tested: that the page gives nothing away. Two yards with the same mailboxes and different dogs have the same text, elements, saves, sounds and common attributes, while aiming, rolling, marking and drawing a walk (secrecy.tests). Those have one dog each. Yards with two dogs and with five are compared after rolls that have the same counts from different dogs. That leaves out their mailboxes, which differ, and the hunches, which keep clear of those.
 
 **The mailboxes are a clue, and "How to play" says so.** Each is more than two feet clear of every dog's circle, and some dog can reach the straight walk to it from the gate. The hunches use only the first of those facts.
 

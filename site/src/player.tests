@@ -11,7 +11,7 @@ import ./rules/visit { Visit }
 import ./speaker { Speaker, Tone }
 
 // This takes the speaker's place, and remembers what was played.
-pub data Ear { tones: List<Tone> = [] }
+pub shared type Ear { pub tones: List<Tone> = [] }
 
 pub Ear is Speaker {
   fn play(edit self, tone: Tone) { @tones.push(tone) }

@@ -1,11 +1,18 @@
-// The player learns only the counts. These tests play two yards that have the same mailboxes and
-// different dogs, and expect the same page from both for as long as the counts agree.
+// The player learns only the counts. These tests play two yards that have different dogs, and
+// expect the same page and the same sounds from both for as long as the counts agree.
+import random
 import test_tabs { BrowserTab, css, wait }
-import ./player { attributes, logged_barks, open_game, roll_across, start_drag }
+import ./player { Ear, attributes, drag, logged_barks, open_game, roll_across, start_drag }
+import ./rules/geometry { Line }
+import ./rules/samples { line }
+import ./rules/street { Address, HouseNumber, Street }
+import ./rules/yard { Dog, count_barks }
+import ./speaker { Speaker, Tone }
 
-with test_tabs
+with test_tabs, Speaker = Ear {}
 
-// The first one's dog is at (174, 372) on 149 inches, and the second's at (223, 198) on 97.
+// These two on Puppy Lane have the same mailboxes. The first one's dog is at (174, 372) on 149
+// inches, and the second's at (223, 198) on 97.
 const twin_houses = (569, 672)
 
 // A test can't list an element's attributes, so these are the ones that it asks for.
@@ -22,6 +29,7 @@ fn list_elements(tab: BrowserTab, path: Str, names: [Text], reads_grass: Bool) -
   children = tab.count(css("{path} > *"))
   if children == 0 or (values.has("class=backdrop") and not reads_grass) { return lines }
 
+  if tab.count(css("{path} > title")) > 0 { lines.push(tab.name_of(css(path))) }
   names_inside = names.filter(name => tab.count(css("{path} [{name}]")) > 0)
   for place in 1..=children {
     lines += list_elements(tab, "{path} > :nth-child({place})", names_inside, reads_grass)
@@ -30,22 +38,40 @@ fn list_elements(tab: BrowserTab, path: Str, names: [Text], reads_grass: Bool) -
   lines
 }
 
-// All that's on the page and in the logbook, apart from the house's number. The grass is slow to
-// read, and styles need Chromium, so only a thorough look has those.
-fn whole_page(tab: BrowserTab, house: Int, is_thorough: Bool = false) -> List<Text> {
-  names = if is_thorough { attribute_names + ["style"] } else { attribute_names }
+type Sign = shown(Text) | sounded(Tone)
+
+// All that's on the page, in the logbook or has been heard, apart from the house's number. The
+// grass is slow to read, and styles need Chromium, so those have to be asked for.
+fn whole_page(
+  tab: BrowserTab,
+  house: Int,
+  reads_styles: Bool = false,
+  reads_grass: Bool = false,
+) -> List<Sign> {
+  names = if reads_styles { attribute_names + ["style"] } else { attribute_names }
   saved = (tab.stored(:local, "logbook") else "").replace(`"number":` + "{house}", "")
-  lines = list_elements(tab, "body", names, is_thorough) + [tab.title(), tab.screen(), saved]
-  lines.map(line => line.replace("{house} Puppy Lane", "").replace("house={house}", ""))
+  var lines = list_elements(tab, "body", names, reads_grass) + tab.texts(player.yard())
+  lines += [tab.title(), tab.screen(), saved]
+  for edit text in lines {
+    for street in Street.all { text = text.replace("{house} {street.title}", "") }
+    text = text.replace("house={house}", "")
+  }
+
+  lines.map(text => Sign.shown(text)) + Speaker.tones.map(tone => Sign.sounded(tone))
 }
 
-fn expect_twins_alike(play: fn(BrowserTab, Int) -> List<Text>) {
+fn expect_same(one: [Sign], other: [Sign]) {
+  for i in 0..min(one.size, other.size) { expect one[i] == other[i] }
+  expect one.size == other.size
+}
+
+fn expect_twins_alike(play: fn(BrowserTab, Int) -> List<Sign>) {
   seen = [twin_houses.0, twin_houses.1].map(house => {
+    Speaker.tones.clear()
     play(open_game("/?street=puppy&house={house}", browser: "house {house}"), house)
   })
 
-  for i in 0..min(seen[0].size, seen[1].size) { expect seen[0][i] == seen[1][i] }
-  expect seen[0].size == seen[1].size
+  expect_same(seen[0], seen[1])
 }
 
 fn press_keys(tab: BrowserTab, keys: Str) {
@@ -55,8 +81,6 @@ fn press_keys(tab: BrowserTab, keys: Str) {
 test "barks and hunches are the same in two yards whose counts agree" {
   set_time_limit(240s)
   expect_twins_alike((tab, house) => {
-    tab.click("Turn sound off")
-
     // This rolls along y = 288, which is deep in one circle and grazes the other.
     press_keys(tab, "up enter left left left enter")
     wait(1.2s)
@@ -89,7 +113,6 @@ test "nothing shows whether a ring is right or a walk is safe, before setting of
 test "a count that differs doesn't show while aiming, or until the cart has stopped" {
   set_time_limit(120s)
   expect_twins_alike((tab, house) => {
-    tab.click("Turn sound off")
     press_keys(tab, "enter left left left")
     var seen = whole_page(tab, house)
     press_keys(tab, "enter")
@@ -107,6 +130,70 @@ test "neither the grass nor a pointer that's held over a stake shows that it's t
     roll_across(tab, 250.0)
     tab.click("Mark")
     start_drag(tab, (174.0, 372.0), (175.0, 372.0))
-    whole_page(tab, house, is_thorough: true)
+    whole_page(tab, house, reads_styles: true, reads_grass: true)
   })
+}
+
+fn dogs_at(house: HouseNumber, street: Street) -> List<Dog> {
+  Address { street, number: house }.lay_out().dogs
+}
+
+fn who_barks(dogs: [Dog], rolled: Line) -> List<Bool> { dogs.map(dog => dog.reaches(rolled)) }
+
+// The page while each roll's barks are showing. No two yards with several dogs have the same
+// mailboxes, so this leaves those out, and the hunches, which keep clear of them.
+fn roll_and_look(house: HouseNumber, street: Street, lines: [Line]) -> List<Sign> {
+  Speaker.tones.clear()
+  tab = open_game("/?street={street.name}&house={house}", browser: "house {house}")
+  tab.store(:local, "settings", `{"shows_hunches":false,"has_sound":true}`)
+
+  var seen = List<Sign>()
+  for rolled in lines {
+    drag(tab, (F64(rolled.from.x), F64(rolled.from.y)), (F64(rolled.to.x), F64(rolled.to.y)))
+    wait(1.2s)
+    expect tab.has_text(css(".shout"), "Woof!")
+    seen += whole_page(tab, house, reads_styles: true)
+  }
+
+  for mailbox in Address { street, number: house }.lay_out().mailboxes {
+    for edit sign in seen {
+      if edit sign is :shown(text) {
+        text = text.replace("translate({mailbox.x} {mailbox.y})", "")
+      }
+    }
+  }
+
+  seen
+}
+
+test "a bark looks and sounds the same, whichever of two dogs it came from" {
+  set_time_limit(240s)
+  lines = [line(0, 120, 720, 120), line(0, 400, 720, 400)]
+  expect lines.map(rolled => who_barks(dogs_at(6, :beagle), rolled))
+    == [[false, true], [true, false]]
+  expect lines.map(rolled => who_barks(dogs_at(59, :beagle), rolled))
+    == [[true, false], [false, true]]
+
+  expect_same(roll_and_look(6, :beagle, lines), roll_and_look(59, :beagle, lines))
+
+  // Each roll has a rumble, and two tones for its bark.
+  expect Speaker.tones.size == 6 and Speaker.tones[..3] == Speaker.tones[3..]
+}
+
+test "nothing shows or sounds which of five dogs were among those that barked" {
+  set_time_limit(240s)
+  (one, other) = (dogs_at(998, :mastiff), dogs_at(999, :mastiff))
+  dog = each(0..5)
+  barks = 1 + dog % 2
+
+  // This looks for a line with that count in both yards, where this dog barks in just one.
+  var rng = random.new(dog)
+  lines = List.filled_by(2000, _ => line(0, rng.below(600), 720, rng.below(600)))
+  telling = lines.first_where(rolled => {
+    [one, other].all(dogs => count_barks(dogs, rolled) == barks)
+      and one[dog].reaches(rolled) != other[dog].reaches(rolled)
+  }) else panic("some line tells the yards apart")
+
+  expect_same(roll_and_look(998, :mastiff, [telling]), roll_and_look(999, :mastiff, [telling]))
+  expect Speaker.tones.size == 1 + 2 * barks
 }
