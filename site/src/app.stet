@@ -10,7 +10,10 @@ import ./panel/log { Log }
 import ./panel/report { Report }
 import ./panel/tools { Tools }
 import ./rules/geometry { foot }
+import ./rules/hidden { Hidden }
 import ./rules/logbook { Logbook }
+import ./rules/street { Address }
+import ./rules/visit { Visit }
 import ./saved
 import ./speaker { Speaker, WebAudio }
 import ./streets { Streets }
@@ -20,6 +23,11 @@ with Speaker = WebAudio {}
 
 // No handler saves a move without first looking for those of other tabs.
 claim never uses Logbook.write except [game.play]
+
+// The page learns of the yard only through these, whose claims say just what they tell. A question
+// that's added to this list belongs in `visit.only_the_counts_tell` too.
+claim never uses Hidden.peek except [Visit.mailboxes, Visit.revealed, Visit.roll, Visit.stamps]
+claim never uses Address.lay_out except [Visit.new]
 
 view Page() {
   <main on.keydown={keys.press_on_page(event)}>

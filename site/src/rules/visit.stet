@@ -2,6 +2,7 @@
 // here can make or change a visit.
 import ./cart { Roll }
 import ./geometry { Line, Point }
+import ./hidden { Hidden, hide }
 import ./outcome { judge, locates }
 import ./sketch { Sketch }
 import ./street { Address }
@@ -10,24 +11,24 @@ import ./yard { Yard, count_barks }
 pub type Visit {
   pub readonly address: Address,
 
-  // This is private so that the page can't give the dogs away. Anything public that reads it
-  // belongs in `only_the_counts_tell`.
-  yard: Yard,
+  // This is private so that the page can't give the dogs away. app.stet lists the methods that may
+  // peek at it.
+  yard: Hidden<Yard>,
 
   pub readonly rolls: List<Roll> = [],
   pub readonly sketch: Sketch = Sketch {},
   pub readonly has_set_off: Bool = false,
 }
   // Stakes never move. However a visit was made, changed or restored, it has its address's yard.
-  claim identical(@yard, @address.lay_out())
+  claim identical(@yard.peek(), @address.lay_out())
 
   // Every count that the player has been given is still true of the dogs.
   claim every roll in @rolls {
-    roll.barks == @yard.dogs.count(dog => dog.reaches(roll.line))
+    roll.barks == @yard.peek().dogs.count(dog => dog.reaches(roll.line))
   }
   claim @rolls.size <= @address.street.most_rolls()
   claim if @has_set_off {
-    every mailbox in @yard.mailboxes { @sketch.stops.has(mailbox) }
+    every mailbox in @yard.peek().mailboxes { @sketch.stops.has(mailbox) }
   }
 
   // No move changes the address or takes back a roll, and there are none after setting off.
@@ -39,27 +40,27 @@ pub type Visit {
   }
 
 // This lets other files' claims speak of the yard. No code can call it.
-pub spec fn Visit.hidden_yard(self) -> Yard { @yard }
+pub spec fn Visit.hidden_yard(self) -> Yard { @yard.peek() }
 
 pub fn Visit.new(address: Address) -> Visit {
-  claim result.address == address and identical(result.yard, address.lay_out())
+  claim result.address == address and identical(result.yard.peek(), address.lay_out())
   claim result.rolls.is_empty() and result.sketch == Sketch {} and not result.has_set_off
 
-  Visit { address, yard: address.lay_out() }
+  Visit { address, yard: hide(address.lay_out()) }
 }
 
 pub fn Visit.mailboxes(self) -> [Point] {
   // The page shows every mailbox that the walk has to reach.
-  claim result == @yard.mailboxes
+  claim result == @yard.peek().mailboxes
 
-  @yard.mailboxes
+  @yard.peek().mailboxes
 }
 
 // The whole yard, once the grass is being mown.
 pub fn Visit.revealed(self) -> Yard? {
-  claim if @has_set_off { result == @yard } else { result is none }
+  claim if @has_set_off { result == @yard.peek() } else { result is none }
 
-  if @has_set_off { @yard } else { none }
+  if @has_set_off { @yard.peek() } else { none }
 }
 
 pub fn Visit.can_roll(self) -> Bool {
@@ -70,13 +71,13 @@ pub fn Visit.roll(edit self, line: Line) {
   claim identical(self, Visit { ..old self, rolls: @rolls })
   claim if @has_set_off { @rolls == old @rolls }
   claim if old @can_roll() {
-    @rolls == old @rolls + [Roll { line, barks: count_barks(@yard.dogs, line) }]
+    @rolls == old @rolls + [Roll { line, barks: count_barks(@yard.peek().dogs, line) }]
   } else {
     @rolls == old @rolls
   }
 
   if @can_roll() {
-    @rolls.push(Roll { line, barks: count_barks(@yard.dogs, line) })
+    @rolls.push(Roll { line, barks: count_barks(@yard.peek().dogs, line) })
   }
 }
 
@@ -91,14 +92,14 @@ pub fn Visit.redraw(edit self, take sketch: Sketch) {
 }
 
 pub fn Visit.mailboxes_left(self) -> Size {
-  @yard.mailboxes.count(mailbox => not @sketch.stops.has(mailbox))
+  @mailboxes().count(mailbox => not @sketch.stops.has(mailbox))
 }
 
 // Does nothing until the walk reaches every mailbox.
 pub fn Visit.set_off(edit self) {
   claim identical(self, Visit { ..old self, has_set_off: @has_set_off })
   claim @has_set_off
-    == (old @has_set_off or every mailbox in @yard.mailboxes { @sketch.stops.has(mailbox) })
+    == (old @has_set_off or every mailbox in @yard.peek().mailboxes { @sketch.stops.has(mailbox) })
 
   if @mailboxes_left() == 0 { @has_set_off = true }
 }
@@ -112,10 +113,10 @@ pub table Stamp | title: Str {
 // The last stamp needs the other two, or it could be had by not rolling at all.
 pub fn Visit.stamps(self) -> List<Stamp> {
   spec is_unbitten = every stop in 0..@sketch.stops.size {
-    every dog in @yard.dogs { not dog.reaches(@sketch.leg(stop)) }
+    every dog in @yard.peek().dogs { not dog.reaches(@sketch.leg(stop)) }
   }
 
-  spec are_all_located = every dog in @yard.dogs {
+  spec are_all_located = every dog in @yard.peek().dogs {
     any ring in @sketch.rings { locates(ring, dog) }
   }
 
@@ -127,11 +128,13 @@ pub fn Visit.stamps(self) -> List<Stamp> {
 
   // No stamp is given twice, or while a letter is still in the bag.
   claim every stamp: Stamp { result.count(earned => earned == stamp) <= 1 }
-  claim if result.has(:delivered) { judge(@sketch, @yard).delivered == @yard.mailboxes }
+  claim if result.has(:delivered) {
+    judge(@sketch, @yard.peek()).delivered == @yard.peek().mailboxes
+  }
 
   if not @has_set_off { return [] }
-  judged = judge(@sketch, @yard)
-  has_every_dog = judged.located.size == @yard.dogs.size
+  judged = judge(@sketch, @yard.peek())
+  has_every_dog = judged.located.size == @yard.peek().dogs.size
   Stamp.all.filter(stamp => match stamp {
     :delivered => not judged.is_caught
     :located => has_every_dog
@@ -143,7 +146,8 @@ pub fn Visit.stamps(self) -> List<Stamp> {
 // every question, wherever their dogs are.
 pub proof fn only_the_counts_tell(one: Visit, other: Visit) {
   require not one.has_set_off and not other.has_set_off
-  require one.address.street == other.address.street and one.yard.mailboxes == other.yard.mailboxes
+  require one.address.street == other.address.street
+    and one.yard.peek().mailboxes == other.yard.peek().mailboxes
   require one.rolls == other.rolls and one.sketch == other.sketch
 
   claim one.mailboxes() == other.mailboxes() and one.mailboxes_left() == other.mailboxes_left()
