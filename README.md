@@ -33,8 +33,8 @@ The proofs are about site/src/rules, and cover calls that return. No proof says 
 
 **The player learns only the counts,** until setting off. Nothing that the page shows or sounds tells which dogs barked. The address and the mailboxes show from the start.
 
-- Proved: until then, a visit doesn't hand over its yard, and what it tells the page depends on the dogs only through the counts (visit.stet).
-- Checked by the compiler: the page reads a visit's yard only through the four methods that those proofs cover, and lays one out only to begin a visit. So a new question that looks at the dogs is refused, even in visit.stet (app.stet). Outside that file, only game.stet and the logbook can call a visit's moves to roll or set off, and only speaker.stet can use the browser's audio (package.stet).
+- Proved: until then, a visit doesn't hand over its yard, and what it tells the page depends on the dogs only through the counts and the mailboxes (visit.stet).
+- Checked by the compiler: the page reads a visit's yard only through the four methods that those proofs cover, and lays one out only to begin a visit (app.stet). So a new question that reads the yard for itself is refused, even in visit.stet. Outside that file, only game.stet and the logbook can call a visit's moves to roll or set off, and only speaker.stet can use the browser's audio (package.stet).
 - Only tested: that the page gives nothing away. Two yards with the same mailboxes and different dogs have the same text, elements, saves, sounds and common attributes, while aiming, rolling, marking and drawing a walk (secrecy.tests). Those have one dog each. Yards with two dogs and with five are compared after rolls that have the same counts from different dogs. That leaves out their mailboxes, which differ, and the hunches, which keep clear of those.
 
 **The mailboxes are a clue, and "How to play" says so.** Each is more than two feet clear of every dog's circle, and some dog can reach the straight walk to it from the gate. The hunches use only the first of those facts.

@@ -2,7 +2,7 @@
 // go, so one that's interrupted can simply be forgotten.
 import ./game
 import ./rules/cart
-import ./rules/geometry { Line, Place, Point, foot, yard_depth, yard_width }
+import ./rules/geometry { Place, Point, foot, yard_depth, yard_width }
 import ./rules/grip
 import ./rules/sketch { Sketch, target_of }
 
