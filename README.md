@@ -4,7 +4,7 @@ A geometry puzzle for a new letter carrier. Tall grass hides some dogs, each on 
 
 1. **Roll.** Drag a line, or click two of its points. The cart runs from fence to fence, and you hear how many dogs can reach it.
 2. **Mark.** Drag out a ring for each dog. Lines that your rings don't explain are tagged, as +1 or −1.
-3. **Walk.** Draw a walk from the gate to every mailbox, and set off. The grass is mown as you go, and you get one try.
+3. **Walk.** Draw a walk from the gate to every mailbox, adjust it until it's short, and set off. The grass is mown as you go, and you get one try.
 
 Faint *hunches* show ways that the dogs could be staked, and gather as your lines add up. They're a sample, so a dog can be where there's none. Turn them off for a harder puzzle.
 
@@ -16,6 +16,11 @@ There are five streets, with one to five dogs, and each has 999 yards. A yard's 
     stet release        # writes the site to site/dist
 
 It's written in Stet, whose pages are experimental. It has only been tried in Chromium.
+
+## Questions for the owner
+
+- What should happen to a corner that's dropped exactly on a mailbox? If the walk already stops there, a second stop could change the order of the mailboxes, and could never be removed. So for now the corner lands an inch below, and stays a corner. On a waiting mailbox, it becomes that mailbox's stop.
+- Should the Walk tool remember Adjust? For now it starts in Draw whenever you come to it from another tool, another yard or a reload.
 
 ## The rules that it keeps
 
@@ -71,6 +76,12 @@ The proofs are about site/src/rules, and cover calls that return. No proof says 
 - Proved: a dog is located just when some ring has its stake and its rope each right to within three feet, and one ring never locates two dogs (outcome.stet).
 - Proved: a finished visit earns one stamp just when no leg touches a circle, one just when every dog is located, and one just when it has both in no more rolls than par. An unfinished visit earns none (visit.stet). Saving a visit never lowers a street's best, and only raises it to what that visit earned (logbook.stet).
 
+**Express is earned just when the walk is unbitten and within the allowance, and it can be earned in every yard.** A walk's length is the sum of its legs from the gate, steps aside included, each rounded to the nearest inch. The allowance is the length of the walk that clicking the safe route's corners draws, plus five feet. All four stamps make "Special delivery!", and "First class!" takes the other three.
+
+**Until setting off, nothing that the page shows, sounds or saves tells the allowance,** or whether the walk is within it. The report then gives the length and the allowance, even after a bite.
+
+**Adjusting never loses a mailbox that the walk had reached, or changes their order,** and does nothing after setting off. Every stop that isn't a mailbox is a corner. A press takes the nearest corner within 20 inches, or else the nearest leg, and the later one wins a tie. A corner moves by as much as the drag, and a leg gets a new corner where the drag ends, both inside the fence. A drag of under six inches is a click, which removes a corner. Nothing snaps or steps aside to a mailbox.
+
 **Only tested,** besides:
 
 - Where a drag puts a ring.
@@ -86,6 +97,9 @@ The proofs are about site/src/rules, and cover calls that return. No proof says 
 - You may set off without marking every dog, at the cost of two stamps.
 - Delivering means stepping to the mailbox. A walk that passes within two feet of a waiting one steps aside to it, and back, from a place that's rounded to the inch. So a silent line that's within two inches of a circle can still end in a bite.
 - A click or Enter in a mailbox's area, up to 18 inches to its side and 42 above it, means that mailbox, even if it was meant for the grass behind. That can swing a leg into a circle, but the walk shows before setting off, and can be undone.
+- Adjusting measures presses and drags from where the pointer really is, even on the sidewalk. The walk stays as it is until a drag is six inches long.
+- A count that's pointed at, tapped or reached by keys picks out its line and its badge. The log is one stop for Tab, and the arrows move along it.
+- A saved best keeps its number, even if the visit that earned it is now judged Express too.
 - Resume offers only a street's latest yard, if that's unfinished. An earlier one needs its link, or Back.
 - The browser keeps the last 50 yards that you played, and your best on each street. An older yard starts afresh. It saves moves and not dogs, so the way that yards are laid out mustn't change.
 - If the browser can't save, the game goes on, with a warning for as long as that lasts.
