@@ -55,6 +55,25 @@ pub fn ends(tab: BrowserTab, selector: Str) -> Text {
   attributes(tab, selector, ["x1", "y1", "x2", "y2"])
 }
 
+pub fn click_each(tab: BrowserTab, spots: [(Int, Int)]) {
+  for (x, y) in spots { click_at(tab, F64(x), F64(y)) }
+}
+
+// 41 Terrier Terrace has mailboxes at (120, 480), (216, 216) and (48, 168).
+pub const terrace = "/?street=terrier&house=41"
+
+// Opens the yard, and draws a walk by these clicks.
+pub fn open_with_walk(address: Str, clicks: [(Int, Int)]) -> BrowserTab {
+  tab = open_game(address)
+  tab.click("Walk")
+  click_each(tab, clicks)
+  tab
+}
+
+pub fn walk(tab: BrowserTab) -> Text? { tab.attribute(css(".swath"), "points") }
+
+pub fn shown_length(tab: BrowserTab) -> Text { tab.texts(css(".length b")).join(" and ") }
+
 pub fn draw_safe_walk(tab: BrowserTab) {
   tab.click("Walk")
   start_drag(tab, (640.0, 330.0), (624.0, 144.0))

@@ -1,13 +1,14 @@
 import test_tabs { BrowserTab, css, wait }
-import ./player { click_at, drag, ends, finish, open_game, start_drag, yard }
+import ./player {
+  click_at, drag, ends, finish, open_game, open_with_walk, shown_length, start_drag, terrace, walk,
+  yard,
+}
 import ./picture/frame
 import ./rules/geometry { Point }
 import ./rules/samples { point }
 import ./rules/sketch { target_of }
 
 with test_tabs
-
-fn walk(tab: BrowserTab) -> Text? { tab.attribute(css(".swath"), "points") }
 
 test "clicks lay a walk from the gate, which stops at the mailboxes that it comes near" {
   tab = open_game()
@@ -127,4 +128,27 @@ test "a ring that is started on a mailbox stays where it was clicked" {
   tab.click("Mark")
   click_at(tab, 264.0, 40.0)
   expect tab.attribute(css(".ring"), "transform") == "translate(264 40)"
+}
+
+test "the length counts the steps aside to a mailbox" {
+  tab = open_with_walk(terrace, [(140, 576), (140, 300)])
+  expect walk(tab) == "360,576 140,576 140,480 120,480 140,480 140,300"
+  expect shown_length(tab) == "44 ft 8 in"
+}
+
+test "the length keeps up with a drag, and goes back if that's canceled or undone" {
+  tab = open_with_walk(terrace, [])
+  expect shown_length(tab) == "0 in"
+  start_drag(tab, (360.0, 500.0), (360.0, 400.0))
+  expect shown_length(tab) == "14 ft 8 in"
+  tab.point_at(yard(), 390.0, 360.0)
+  expect shown_length(tab) == "18 ft 10 in"
+  tab.press("escape")
+  tab.pointer_up()
+  expect shown_length(tab) == "0 in"
+
+  click_at(tab, 216.0, 576.0)
+  expect shown_length(tab) == "12 ft 0 in"
+  tab.click("Undo")
+  expect shown_length(tab) == "0 in"
 }

@@ -111,6 +111,7 @@ view Walking() {
     <b>"Draw a walk from the gate to every mailbox."</b>
     " Click its corners one by one, or drag. You get just one try."
   </p>
+  <p class="length">"Length " <b>{feet_and_inches(hand.draft.length())}</b></p>
   if @left > 0 {
     <p class="fit">"{@left.with_noun("mailbox", "mailboxes")} to go."</p>
   } else {

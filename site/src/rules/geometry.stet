@@ -41,6 +41,19 @@ pub fn Point.is_within(self, distance: Radius, other: Point) -> Bool {
   @squared_distance(other) <= distance * distance
 }
 
+// The line's length, to the nearest inch. It's never exactly between two.
+pub fn Line.length(self) -> Int {
+  spec run = @to.x - @from.x
+  spec rise = @to.y - @from.y
+
+  // The true length is within half an inch of this. Both sides are doubled, and then squared.
+  claim result >= 0 and 4 * (run * run + rise * rise) < (2 * result + 1) * (2 * result + 1)
+  claim result == 0 or (2 * result - 1) * (2 * result - 1) <= 4 * (run * run + rise * rise)
+
+  half_inches = (4 * @from.squared_distance(@to)).isqrt()
+  (half_inches + 1) / 2
+}
+
 // Whether any point of the line is in the circle. The line's nearest point to the center is one of
 // its ends, or else the foot of the perpendicular.
 pub fn Circle.touches(self, line: Line) -> Bool {

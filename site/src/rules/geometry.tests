@@ -20,3 +20,8 @@ test "a line that's wholly inside a circle touches it, even if it has no length"
   expect circle(300, 300, 100).touches(line(290, 300, 290, 300))
   expect not circle(300, 300, 100).touches(line(10, 10, 10, 10))
 }
+
+test "a line's length is its true length, rounded to the nearest inch" (measured: Line) {
+  (run, rise) = (measured.to.x - measured.from.x, measured.to.y - measured.from.y)
+  expect F64(measured.length()) == F64(run).hypot(F64(rise)).round()
+}

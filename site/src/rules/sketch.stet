@@ -53,6 +53,13 @@ pub fn Sketch.leg(self, stop: Size) -> Line {
 
 pub fn Sketch.legs(self) -> List<Line> { List.filled_by(@stops.size, stop => @leg(stop)) }
 
+// Each leg is rounded to the inch before they're added up.
+pub fn Sketch.length(self) -> Int {
+  claim result == range_list(0, @stops.size).sum(stop => @leg(stop).length())
+
+  @legs().sum(leg => leg.length())
+}
+
 pub fn Sketch.crosses_a_ring(self, leg: Line) -> Bool { @rings.any(ring => ring.reaches(leg)) }
 
 // Takes the walk on to `target`, by way of any mailboxes that it passes and hasn't yet stopped at.

@@ -33,6 +33,14 @@ test "a double click adds one stop" {
   expect sketch.stops == [point(100, 500)]
 }
 
+test "a walk is measured from the gate, and each leg is rounded by itself" {
+  expect Sketch {}.length() == 0
+
+  // These legs are 1.4 inches long, and then 3.6.
+  expect Sketch { stops: [point(361, 575), point(362, 574), point(363, 573)] }.length() == 3
+  expect Sketch { stops: [point(362, 573), point(364, 570), point(366, 567)] }.length() == 12
+}
+
 // Whether the walk that's drawn by pointing at each of these delivers every letter, unbitten.
 fn wins(pointed_at: [Point], kept: Yard) -> Bool {
   var sketch = Sketch {}
