@@ -74,6 +74,9 @@ pub fn walk(tab: BrowserTab) -> Text? { tab.attribute(css(".swath"), "points") }
 
 pub fn shown_length(tab: BrowserTab) -> Text { tab.texts(css(".length b")).join(" and ") }
 
+// The report's length and allowance.
+pub fn reported_lengths(tab: BrowserTab) -> List<Text> { tab.texts(css(".lengths dd")) }
+
 pub fn draw_safe_walk(tab: BrowserTab) {
   tab.click("Walk")
   start_drag(tab, (640.0, 330.0), (624.0, 144.0))

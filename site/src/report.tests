@@ -1,6 +1,7 @@
 import test_tabs { css }
 import ./player {
-  attributes, drag, draw_rash_walk, draw_safe_walk, ends, finish, open_game, roll_across,
+  attributes, drag, draw_rash_walk, draw_safe_walk, ends, finish, open_game, open_with_walk,
+  reported_lengths, roll_across, shown_length, terrace,
 }
 
 with test_tabs
@@ -45,4 +46,13 @@ test "a carrier who's caught is told by whom, and can see the route that was the
   tab.click("A safe route")
   expect attributes(tab, ".safe-route", ["points", "stroke-width"])
     == "360,576 240,144 264,72 240,240 336,360 480,384 600,264 624,144 48"
+}
+
+test "the report gives the whole walk's length and the allowance, even after a bite" {
+  tab = open_with_walk(terrace, [(120, 480), (216, 216), (48, 168)])
+  expect shown_length(tab) == "59 ft 6 in"
+  finish(tab)
+  expect tab.has_text(css(".report h3"), "got you!") and tab.count(css(".stamp.earned")) == 0
+  expect tab.texts(css(".lengths dt")) == ["Length", "Allowance"]
+  expect reported_lengths(tab) == ["59 ft 6 in", "66 ft 4 in"]
 }

@@ -2,6 +2,7 @@
 import ../finale { Overlay }
 import ../game
 import ../picture/kennel { Character, Portrait }
+import ../rules/allowance { allowance }
 import ../rules/outcome { judge, locates }
 import ../rules/visit { Stamp }
 import ../rules/yard { Dog, Yard }
@@ -22,6 +23,10 @@ pub view Report(yard: Yard) {
         "{@delivered} of {@letters} letters delivered. {@rolls}, par {game.current.address.street.par}."
       </p>
     </hgroup>
+    <dl class="lengths">
+      <div><dt>"Length"</dt><dd>{feet_and_inches(game.current.sketch.length())}</dd></div>
+      <div><dt>"Allowance"</dt><dd>{feet_and_inches(allowance(yard))}</dd></div>
+    </dl>
     <Stamps earned={game.current.stamps()}/>
     <ul class="dogs">
       for i, dog in yard.dogs key i {

@@ -60,7 +60,7 @@ test yard_at {
   999, :mastiff => "206,104~111 403,491~67 83,480~79 485,352~107 156,266~48 | 312,240 504,96 672,408 336,408 672,192"
 }
 
-// The order of the dogs counts, since it gives them their names. The safe route is free to change.
+// The order of the dogs counts, since it gives them their names. allowance.tests has the routes.
 fn fingerprint(street: Street) -> Text {
   yards = List.filled_by(last_house, index => yard_at(index + 1, street))
   codec.hex(sha256.sha256(yards.join("\n"))[..8])
