@@ -3,6 +3,7 @@ import widgets/dialog
 import widgets/shortcuts
 import ./keys
 import ./picture/kennel { Hound }
+import ./rules/allowance { leeway }
 import ./rules/geometry { foot }
 import ./rules/outcome { tolerance }
 import ./rules/yard { elbow_room }
@@ -30,6 +31,10 @@ pub view Help(on.close) {
     </p>
     <p>
       "There's a stamp for a safe walk, one for locating every dog, and one for doing both in no more rolls than par."
+    </p>
+    <p>
+      "The fourth stamp, " <b>"Express"</b>
+      ", is for an unbitten walk that's no longer than the yard's allowance. That's the walk along its safe route, plus {leeway / foot} feet, and it's secret until you set off. Express needs neither rings nor par."
     </p>
     <details>
       <summary>"Keyboard"</summary>

@@ -13,9 +13,9 @@ test "a perfect visit earns every stamp" {
   drag(tab, (420.0, 200.0), (560.0, 200.0))
   draw_safe_walk(tab)
   finish(tab)
-  expect tab.is_visible("First class!")
+  expect tab.is_visible("Special delivery!")
     and tab.is_visible("2 of 2 letters delivered. 1 roll, par 10.")
-  expect tab.count(css(".stamp.earned")) == 3
+  expect tab.count(css(".stamp.earned")) == 4
   expect tab.texts(css(".dogs li"))
     == ["Biscuit on 12 ft 2 in Located Stake 1 ft 2 in off, rope 6 in off."]
 
@@ -23,7 +23,7 @@ test "a perfect visit earns every stamp" {
   expect ends(tab, ".track") == "0 200 720 200"
 }
 
-test "a safe walk past a dog that was marked in the wrong place earns one stamp" {
+test "a safe walk past a dog that was marked in the wrong place earns just the walk's stamps" {
   tab = open_game()
   tab.click("Mark")
   drag(tab, (380.0, 200.0), (520.0, 200.0))
@@ -31,7 +31,7 @@ test "a safe walk past a dog that was marked in the wrong place earns one stamp"
   finish(tab)
   expect tab.is_visible("The mail got through!")
   expect attributes(tab, ".ring", ["transform"]) == "translate(380 200)"
-  expect tab.texts(css(".stamp.earned")) == ["Walked unbitten"]
+  expect tab.texts(css(".stamp.earned")) == ["Walked unbitten", "Express"]
   expect tab.texts(css(".dogs li"))
     == ["Biscuit on 12 ft 2 in Missed Stake 4 ft 4 in off, rope 6 in off."]
 }

@@ -54,14 +54,14 @@ test "Undo in a yard that's only been looked at doesn't hide the one that's half
   expect tab.is_visible("Resume 3 Puppy Lane")
 }
 
-test "a safe walk leads on to the next street, and its stamp is remembered" {
+test "a safe walk leads on to the next street, and its stamps are remembered" {
   tab = open_game()
   draw_safe_walk(tab)
   finish(tab)
   tab.click("On to Beagle Row")
   expect tab.has_text(css("aside h2"), "Beagle Row")
   tab.click("Streets")
-  expect tab.texts(css("dialog li p"))[..2] == ["1 dog · 1 of 3 stamps", "2 dogs · 0 of 3 stamps"]
+  expect tab.texts(css("dialog li p"))[..2] == ["1 dog · 2 of 4 stamps", "2 dogs · 0 of 4 stamps"]
 }
 
 test "a carrier who's caught is offered another yard on the same street" {

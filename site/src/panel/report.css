@@ -3,7 +3,7 @@ h3 { margin: 0; font-size: 1.5rem; outline: none }
 p { margin: 0 }
 
 .lengths { display: flex; flex-wrap: wrap; justify-content: space-between; gap: 0 1rem; margin: 0 }
-.lengths div { display: flex; gap: 0.35em }
+.lengths div { display: flex; align-items: baseline; gap: 0.35em }
 dt { color: var(--muted-foreground); font-weight: 400 }
 dd { margin: 0; font-weight: 700 }
 

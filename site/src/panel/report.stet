@@ -67,11 +67,11 @@ fn headline() -> Text {
     return "{Character(game.current.address, index).name} got you!"
   }
 
-  if game.current.stamps().size == Stamp.all.size {
-    "First class!"
-  } else {
-    "The mail got through!"
-  }
+  earned = game.current.stamps()
+  if earned.size == Stamp.all.size { return "Special delivery!" }
+
+  is_first_class = earned.has(:delivered) and earned.has(:located) and earned.has(:thrifty)
+  if is_first_class { "First class!" } else { "The mail got through!" }
 }
 
 view DogRow(dog: Dog, character: Character, is_located: Bool) {

@@ -1,6 +1,7 @@
-ul { display: flex; justify-content: space-evenly; margin: 0; padding: 0; list-style: none }
+ul { display: flex; justify-content: space-between; margin: 0; padding: 0; list-style: none }
 
-.stamp { width: 88px; height: 88px; margin: 0; padding: 7px; color: var(--muted-foreground) }
+/* A stamp's sides are multiples of 8px, so that its holes come out even. */
+.stamp { flex: none; width: 72px; height: 88px; margin: 0; padding: 6px; color: var(--muted-foreground) }
 
 .print {
   display: grid;
@@ -8,7 +9,6 @@ ul { display: flex; justify-content: space-evenly; margin: 0; padding: 0; list-s
   justify-items: center;
   gap: 3px;
   height: 100%;
-  padding: 2px;
   border: 1px dashed;
   font-size: 10.5px;
   font-weight: 700;
@@ -31,5 +31,11 @@ ul { display: flex; justify-content: space-evenly; margin: 0; padding: 0; list-s
 .for-delivered { --dye: var(--post-red); --turn: 0; rotate: -3deg }
 .for-located { --dye: var(--post-blue); --turn: 1; rotate: 2deg }
 .for-thrifty { --dye: #2f6b3a; --turn: 2; rotate: -1.5deg }
+.for-express { --dye: #7a3e9d; --turn: 3; rotate: 2.5deg }
+
+@media (max-width: 359px) {
+  .stamp { width: 64px; height: 80px; padding: 5px }
+  .print { font-size: 10px }
+}
 
 @keyframes stick { from { scale: 1.6; opacity: 0 } }

@@ -11,6 +11,7 @@ pub view Stamps(earned: List<Stamp>) {
             :delivered => <Icon name={icons.mailbox}/>
             :located => <Icon name={icons.dog}/>
             :thrifty => <Icon name={icons.drafting_compass}/>
+            :express => <Icon name={icons.zap}/>
           }
           if not earned.has(stamp) { <span class="sr-only">"Not earned: "</span> }
           {stamp.title}

@@ -48,7 +48,7 @@ view Rolling() {
     <p class="muted">
       "It's your round, and nobody has mown in years. Work out where every dog is staked and how far it can run, and then take the mail in yourself."
     </p>
-    <div class="goals"><p>"Three stamps to earn"</p><Stamps earned={[]}/></div>
+    <div class="goals"><p>"Four stamps to earn"</p><Stamps earned={[]}/></div>
   } else {
     <HunchSwitch/>
     <Next tool={:mark} label="Mark the dogs"/>

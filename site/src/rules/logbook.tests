@@ -29,7 +29,7 @@ test "a street's best outlasts worse visits, and the entry that earned it" {
   expect book.has_visited(home) and book.unfinished_on(:beagle) is none
   for number in 100..150 { book.write(Visit(Address { street: :beagle, number })) }
   expect book.entries.size == 50 and not book.has_visited(home)
-  expect book.best_on(:beagle) == 3 and book.best_on(:puppy) == 0
+  expect book.best_on(:beagle) == 4 and book.best_on(:puppy) == 0
   expect book.unfinished_on(:beagle) == Address { street: :beagle, number: 149 }
 }
 

@@ -1,5 +1,6 @@
 // A visit to one yard, from the first roll of the cart until the carrier sets off. Only the code
 // here can make or change a visit.
+import ./allowance { allowance }
 import ./cart { Roll }
 import ./geometry { Line, Point }
 import ./hidden { Hidden, hide }
@@ -108,9 +109,10 @@ pub table Stamp | title: Str {
   delivered     | "Walked unbitten"
   located       | "Every dog located"
   thrifty       | "Both, within par"
+  express       | "Express"
 }
 
-// The last stamp needs the other two, or it could be had by not rolling at all.
+// The stamp for par needs the two before it, or it could be had by not rolling at all.
 pub fn Visit.stamps(self) -> List<Stamp> {
   spec is_unbitten = every stop in 0..@sketch.stops.size {
     every dog in @yard.peek().dogs { not dog.reaches(@sketch.leg(stop)) }
@@ -125,10 +127,12 @@ pub fn Visit.stamps(self) -> List<Stamp> {
   claim result.has(:located) == (@has_set_off and are_all_located)
   claim result.has(:thrifty)
     == (result.has(:delivered) and result.has(:located) and @rolls.size <= @address.street.par)
+  claim result.has(:express)
+    == (@has_set_off and is_unbitten and @sketch.length() <= allowance(@yard.peek()))
 
   // No stamp is given twice, or while a letter is still in the bag.
   claim every stamp: Stamp { result.count(earned => earned == stamp) <= 1 }
-  claim if result.has(:delivered) {
+  claim if result.has(:delivered) or result.has(:express) {
     judge(@sketch, @yard.peek()).delivered == @yard.peek().mailboxes
   }
 
@@ -139,6 +143,7 @@ pub fn Visit.stamps(self) -> List<Stamp> {
     :delivered => not judged.is_caught
     :located => has_every_dog
     :thrifty => not judged.is_caught and has_every_dog and @rolls.size <= @address.street.par
+    :express => not judged.is_caught and @sketch.length() <= allowance(@yard.peek())
   })
 }
 

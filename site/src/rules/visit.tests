@@ -1,5 +1,7 @@
 import ./geometry { Point }
 import ./samples { line, point }
+import ./sketch { target_of }
+import ./street { Street, last_house }
 import ./yard { Dog }
 
 // This yard's dogs are at (167, 393) on 117 inches, and (443, 134) on 93.
@@ -38,9 +40,32 @@ test "nothing changes once the carrier has set off" (rolled: Line, sketch: Sketc
 
 test "each stamp is earned as its title says" {
   dogs = home.lay_out().dogs
-  expect played(par, dogs, safe_walk).stamps() == [:delivered, :located, :thrifty]
-  expect played(par + 1, dogs, safe_walk).stamps() == [:delivered, :located]
-  expect played(0, [dogs[0]], safe_walk).stamps() == [:delivered]
+  expect played(par, dogs, safe_walk).stamps() == [:delivered, :located, :thrifty, :express]
+  expect played(par + 1, [], safe_walk).stamps() == [:delivered, :express]
+
+  long_walk = [point(700, 576), point(360, 576)] + safe_walk
+  expect played(par, dogs, long_walk).stamps() == [:delivered, :located, :thrifty]
+  expect played(par + 1, dogs, long_walk).stamps() == [:delivered, :located]
+  expect played(0, [dogs[0]], long_walk).stamps() == [:delivered]
   expect played(0, dogs, rash_walk).stamps() == [:located]
   expect played(0, [], rash_walk).stamps().is_empty()
+}
+
+test "Express is earned in every yard, by clicking the corners of its safe route" {
+  set_time_limit(120s)
+  var missed = List<Text>()
+  for street in Street.all {
+    for number in 1..=last_house {
+      var visit = Visit(Address { street, number }), sketch = Sketch {}
+      for corner in visit.yard.peek().safe_route {
+        sketch.walk_to(target_of(corner, visit.mailboxes()), visit.mailboxes())
+      }
+
+      visit.redraw(sketch)
+      visit.set_off()
+      if visit.stamps() != [:delivered, :express] { missed.push(visit.address.title()) }
+    }
+  }
+
+  expect missed == []
 }
