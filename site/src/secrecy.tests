@@ -2,7 +2,10 @@
 // expect the same page and the same sounds from both for as long as the counts agree.
 import random
 import test_tabs { BrowserTab, css, wait }
-import ./player { Ear, attributes, drag, logged_barks, open_game, roll_across, start_drag }
+import ./player {
+  Ear, attributes, click_each, drag, finish, logged_barks, open_game, reported_lengths, roll_across,
+  shown_length, start_drag,
+}
 import ./rules/geometry { Line }
 import ./rules/samples { line }
 import ./rules/street { Address, HouseNumber, Street }
@@ -132,6 +135,32 @@ test "neither the grass nor a pointer that's held over a stake shows that it's t
     start_drag(tab, (174.0, 372.0), (175.0, 372.0))
     whole_page(tab, house, reads_styles: true, reads_grass: true)
   })
+}
+
+// These two have the same mailboxes, and this walk is safe in both.
+test "nothing tells the allowance, or whether the walk is within it, before setting off" {
+  set_time_limit(240s)
+  seen = [(197, "76 ft 0 in"), (809, "127 ft 2 in")].map(((house, allowance)) => {
+    Speaker.tones.clear()
+    tab = open_game("/?street=puppy&house={house}", browser: "house {house}")
+    tab.click("Walk")
+    click_each(tab, [(120, 400), (264, 72), (300, 20), (540, 20), (576, 72)])
+    expect shown_length(tab) == "85 ft 2 in"
+    var signs = whole_page(tab, house, reads_styles: true)
+    for dialog in ["Streets", "How to play"] {
+      tab.click(dialog)
+      signs.push(:shown(tab.texts(css("dialog")).join("")))
+      tab.press("escape")
+    }
+
+    finish(tab)
+    expect reported_lengths(tab) == ["85 ft 2 in", allowance]
+    expect tab.texts(css(".stamp.earned")).join(", ")
+      == if house == 809 { "Walked unbitten, Express" } else { "Walked unbitten" }
+    signs
+  })
+
+  expect_same(seen[0], seen[1])
 }
 
 fn dogs_at(house: HouseNumber, street: Street) -> List<Dog> {
