@@ -31,6 +31,10 @@ pub fn Place.nearest_point(self) -> Point {
   Point { x: @x.clamp(0, yard_width), y: @y.clamp(0, yard_depth) }
 }
 
+pub fn Place.squared_distance(self, other: Place) -> Int {
+  (@x - other.x) * (@x - other.x) + (@y - other.y) * (@y - other.y)
+}
+
 pub fn Point.squared_distance(self, other: Point) -> Int {
   (@x - other.x) * (@x - other.x) + (@y - other.y) * (@y - other.y)
 }
