@@ -4,7 +4,7 @@ import ./game
 import ./hand
 import ./hunches { Hunches }
 import ./keys
-import ./picture/chalk { Rings, Walk }
+import ./picture/chalk { Corners, Rings, Walk }
 import ./picture/frame { Spot }
 import ./picture/invitation { Invitation }
 import ./picture/post { Carrier, Mailbox }
@@ -45,7 +45,7 @@ pub view Board() {
     <svg
       id="yard"
       class.finished={game.current.has_set_off}
-      class.moving={hand.held is some(:stake(_))}
+      class.moving={hand.held is some(:stake(_)) or hand.held_on_walk is not none}
       class.stretching={hand.held is some(:rim(_))}
       viewBox={frame.view_box}
       role="application"
@@ -79,6 +79,9 @@ view Survey() {
     />
   }
   <Carrier spot={Spot(gate)}/>
+  if hand.is_adjusting {
+    <Corners stops={hand.draft.stops} mailboxes={game.current.mailboxes()} held={hand.held_corner}/>
+  }
   if game.current.rolls.is_empty()
       and hand.tool == :roll
       and hand.pivot is none

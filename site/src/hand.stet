@@ -1,9 +1,11 @@
 // What the player's hand is doing on the yard. A drag changes nothing in the game until it's let
 // go, so one that's interrupted can simply be forgotten.
 import ./game
+import ./rules/adjusting { adjust, is_click }
 import ./rules/cart
 import ./rules/geometry { Place, Point, foot, yard_depth, yard_width }
 import ./rules/grip
+import ./rules/hold { hold_at }
 import ./rules/sketch { Sketch, target_of }
 
 pub table Tool | title: Str {
@@ -12,13 +14,21 @@ pub table Tool | title: Str {
   walk         | "Walk"
 }
 
+pub table WalkMode | title: Str {
+  draw   | "Draw"
+  adjust | "Adjust"
+}
+
 // A dragged walk gets a stop about this often.
 const trail_spacing = 2 * foot
 
 pub var tool = Tool.roll
+pub var walk_mode = WalkMode.draw
 pub var is_using_keys = false
 
-// Where the hand points. The cart is aimed by this, even if it's beyond the fence.
+pub live is_adjusting = @tool == :walk and @walk_mode == :adjust
+
+// Where the hand points. Aiming and adjusting go by this, even if it's beyond the fence.
 var pointer = Place { x: yard_width / 2, y: yard_depth / 2 }
 
 // Rings, walks and the keys stay inside the fence.
@@ -55,13 +65,36 @@ pub live held = if @tool == :mark {
   none
 }
 
-// The sketch as it would be if the drag were let go now.
-pub live draft = with_drag(game.current.sketch)
+// The same for the walk's corners and legs.
+pub live held_on_walk = if @is_adjusting {
+  hold_at(@pressed_at else @pointer, game.current.sketch, game.current.mailboxes())
+} else {
+  none
+}
+
+live is_adjusting_drag = @is_adjusting and @pressed_at is some(start) and not is_click(start, @pointer)
+
+// Which of the draft's stops is in hand, or would be. A leg has none until it's dragged.
+pub live held_corner = match @held_on_walk {
+  some(:corner(stop)) => some(stop)
+  some(:leg(stop)) if @is_adjusting_drag => some(stop)
+  else => none
+}
+
+// The sketch as it would be if the drag were let go now, except that a corner which is being
+// clicked stays until then, since the click may yet become a drag.
+pub live draft = if @is_adjusting and not @is_adjusting_drag {
+  game.current.sketch
+} else {
+  with_drag(game.current.sketch)
+}
 
 fn with_drag(take sketch: Sketch) -> Sketch {
   start = @pressed_at else return sketch
   if @held is some(held) { held.drag(edit sketch, start.nearest_point(), @cursor) }
-  if @tool == :walk {
+  if @is_adjusting {
+    adjust(edit sketch, start, @pointer, game.current.mailboxes())
+  } else if @tool == :walk {
     for point in @trail + [@target] { sketch.walk_to(point, game.current.mailboxes()) }
   }
 
@@ -70,7 +103,13 @@ fn with_drag(take sketch: Sketch) -> Sketch {
 
 pub fn pick_up(next: Tool) {
   cancel()
+  if next != @tool { @walk_mode = :draw }
   @tool = next
+}
+
+pub fn set_walk_mode(mode: WalkMode) {
+  cancel()
+  @walk_mode = mode
 }
 
 pub fn press(place: Place) {
@@ -94,7 +133,7 @@ pub fn move(place: Place) {
 pub fn release() {
   if @pressed_at is none { return }
   first_click = if @pin is none and not @is_real_drag { @pivot } else { none }
-  if @aimed_line is some(line) { game.roll(line) } else { game.redraw(@draft) }
+  if @aimed_line is some(line) { game.roll(line) } else { game.redraw(with_drag(game.current.sketch)) }
   cancel()
   @pin = first_click
 }
@@ -110,13 +149,13 @@ pub fn nudge(right: Int, down: Int) {
   @is_using_keys = true
 }
 
-// A key clicks at the cursor. A ring needs a drag, so there one press takes hold and the next lets
-// go.
+// A key clicks at the cursor. A ring, a corner or a leg needs a drag, so there one press takes hold
+// and the next lets go.
 pub fn use_tool() {
   @is_using_keys = true
   if @pressed_at is not none { return release() }
 
   // A line that's being aimed is rolled just as it shows.
   press(if @pin is none { Place(@cursor) } else { @pointer })
-  if @held is none { release() }
+  if @held is none and @held_on_walk is none { release() }
 }

@@ -36,10 +36,14 @@ pub view Help(on.close) {
       "The fourth stamp, " <b>"Express"</b>
       ", is for an unbitten walk that's no longer than the yard's allowance. That's the walk along its safe route, plus {leeway / foot} feet, and it's secret until you set off. Express needs neither rings nor par."
     </p>
+    <p>
+      "To shorten a walk, choose " <b>"Adjust"</b>
+      " in the Walk tool. Drag a corner to move it, drag a leg to give it a new corner, or click a corner to remove it. The gate and the stops at mailboxes stay put, and a mailbox that's only passed stays waiting."
+    </p>
     <details>
       <summary>"Keyboard"</summary>
       <p>
-        "In the yard, the arrows move a cursor, and Shift makes their steps small. Press Enter at two points of a line, at each end of a drag on a ring, or at each corner of the walk."
+        "In the yard, the arrows move a cursor, and Shift makes their steps small. Press Enter at two points of a line, at each end of a drag on a ring, or at each corner of the walk. In Adjust, Enter takes hold of a corner or a leg, and lets go. Press it twice on a corner to remove that."
       </p>
       <shortcuts.Sheet commands={keys.commands}/>
     </details>

@@ -147,6 +147,15 @@ test "nothing tells the allowance, or whether the walk is within it, before sett
     click_each(tab, [(120, 400), (264, 72), (300, 20), (540, 20), (576, 72)])
     expect shown_length(tab) == "85 ft 2 in"
     var signs = whole_page(tab, house, reads_styles: true)
+
+    // This drag takes the walk within the first yard's allowance.
+    tab.click("Adjust")
+    start_drag(tab, (120.0, 400.0), (280.0, 300.0))
+    expect shown_length(tab) == "73 ft 6 in"
+    signs += whole_page(tab, house)
+    tab.press("escape")
+    tab.pointer_up()
+
     for dialog in ["Streets", "How to play"] {
       tab.click(dialog)
       signs.push(:shown(tab.texts(css("dialog")).join("")))

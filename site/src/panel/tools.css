@@ -18,7 +18,9 @@
 p { margin: 0 }
 .fit { font-weight: 700 }
 .fit + .muted { margin-top: -0.5rem }
-.length b { font-size: 1.15rem; font-variant-numeric: tabular-nums }
+.modes { display: flex; align-items: center; justify-content: space-between; gap: 0.5rem }
+.length { white-space: nowrap }
+.length b { font-size: 1rem; font-variant-numeric: tabular-nums }
 .onward { margin-top: auto; min-height: 2.6rem; font-size: 1rem }
 
 .rings { display: flex; flex-wrap: wrap; gap: 0.3rem; margin: 0; padding: 0; list-style: none }

@@ -2,7 +2,7 @@
 import icons { Icon }
 import widgets/tabs
 import ../game
-import ../hand { Tool }
+import ../hand { Tool, WalkMode }
 import ../hunches { HunchSwitch }
 import ../wording { feet_and_inches, ring_letter }
 import ./stamps { Stamps }
@@ -96,6 +96,8 @@ view Marking() {
   }
 }
 
+// Only the length follows a drag. A line of advice that came and went could scroll a phone's page,
+// and move the yard under the finger.
 view Walking() {
   live sketch = game.current.sketch
   live left = game.current.mailboxes_left()
@@ -107,11 +109,29 @@ view Walking() {
     Window.scroll_into_view("yard")
   }
 
-  <p>
-    <b>"Draw a walk from the gate to every mailbox."</b>
-    " Click its corners one by one, or drag. You get just one try."
-  </p>
-  <p class="length">"Length " <b>{feet_and_inches(hand.draft.length())}</b></p>
+  <div class="modes">
+    <div class="segmented" role="group" aria-label="Walk mode">
+      for mode in WalkMode.all {
+        <button aria-pressed={hand.walk_mode == mode} on.click={hand.set_walk_mode(mode)}>
+          {mode.title}
+        </button>
+      }
+    </div>
+    <p class="length">"Length " <b>{feet_and_inches(hand.draft.length())}</b></p>
+  </div>
+  if not hand.is_adjusting {
+    <p>
+      <b>"Draw a walk from the gate to every mailbox."</b>
+      " Click its corners one by one, or drag. You get just one try."
+    </p>
+  } else if @sketch.stops.is_empty() {
+    <p><b>"There's no walk to adjust yet."</b> " Choose Draw to begin one."</p>
+  } else {
+    <p>
+      <b>"Drag a corner to move it, or a leg to bend it."</b>
+      " Click a corner to remove it. A short walk earns Express."
+    </p>
+  }
   if @left > 0 {
     <p class="fit">"{@left.with_noun("mailbox", "mailboxes")} to go."</p>
   } else {

@@ -11,3 +11,6 @@ text { fill: var(--ink); font-size: 14px; font-weight: 700; text-anchor: middle;
 .safe-route { stroke: #fffdf299 }
 .risky { stroke: #f0503f; stroke-width: 13 }
 .footsteps { stroke: var(--ink); stroke-width: 3.5; stroke-dasharray: 0 9 }
+
+.corner { r: calc(7.5px * var(--figure-scale)); fill: var(--chalk); stroke: var(--ink); stroke-width: 2.5 }
+.corner.held { r: calc(10px * var(--figure-scale)); fill: var(--sky) }

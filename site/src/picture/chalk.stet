@@ -32,6 +32,14 @@ pub view Walk(sketch: Sketch) {
   <polyline class="footsteps" points={@points}/>
 }
 
+// A handle for each stop that isn't at a mailbox.
+pub view Corners(stops: List<Point>, mailboxes: List<Point>, held: Size?) {
+  for i, stop in stops key i {
+    if mailboxes.has(stop) { continue }
+    <circle class="corner" class.held={held == i} cx={stop.x} cy={stop.y} r="8"/>
+  }
+}
+
 // The route that the yard was kept for, at its full width.
 pub view SafeRoute(corners: List<Point>) {
   <polyline class="safe-route" points={frame.polyline(corners)} stroke-width={2 * elbow_room}/>
