@@ -1,6 +1,7 @@
 main {
-  /* The yard is as large as it can be with all of it in the window. */
-  --board-width: max(20rem, (100dvh - 6rem) * 816 / 696);
+  /* The yard is as large as it can be with all of it in the window, and its scale too. */
+  --scale-height: 1.5rem;
+  --board-width: max(20rem, (100dvh - 6rem - var(--scale-height)) * 816 / 696);
   display: grid;
   grid-template-columns: minmax(0, var(--board-width)) 22rem;
   gap: 0.75rem 1.25rem;

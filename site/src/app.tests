@@ -47,6 +47,25 @@ test "the help gives both facts about the mailboxes, on a desk and on a phone" {
   expect tab.count(css("dialog")) == 0
 }
 
+test "the scale is below the picture, and its labels are that many feet from the left fence" {
+  set_time_limit(120s)
+  tab = open_tab("/")
+  expect tab.texts(css(".scale span"))
+    == ["0 ft", "10 ft", "20 ft", "30 ft", "40 ft", "50 ft", "60 ft"]
+
+  for width in [320, 390, 1280] {
+    tab.resize(width, 800)
+    (grass, picture) = (tab.bounding_box(css(".undergrowth")), tab.bounding_box(player.yard()))
+    (ticks, board) = (tab.bounding_box(css(".scale path")), tab.bounding_box(css(".board")))
+    expect (ticks.x - grass.x).abs() < 1.0 and (ticks.width - grass.width).abs() < 2.0
+    for i, label in tab.bounding_boxes(css(".scale span")) {
+      expect (label.x + label.width / 2.0 - grass.x - grass.width * F64(i) / 6.0).abs() < 1.0
+      expect label.y > picture.y + picture.height and label.y + label.height < 800.0
+      expect board.x < label.x and label.x + label.width < board.x + board.width
+    }
+  }
+}
+
 test "the busiest yard fits a phone, with its tools in sight" {
   tab = player.open_game("/?street=mastiff&house=1")
   tab.resize(360, 700)

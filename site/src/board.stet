@@ -8,6 +8,7 @@ import ./picture/chalk { Corners, Rings, Walk }
 import ./picture/frame { Spot }
 import ./picture/invitation { Invitation }
 import ./picture/post { Carrier, Mailbox }
+import ./picture/scale { Scale }
 import ./picture/scenery { Backdrop, Fence }
 import ./picture/tracks { Aim, RollingCart, Shout, Tracks }
 import ./rules/geometry { Place }
@@ -62,6 +63,7 @@ pub view Board() {
         if game.revealed is some(mown_yard) { <Finale yard={mown_yard}/> } else { <Survey/> }
       </g>
     </svg>
+    <Scale/>
   </div>
 }
 
