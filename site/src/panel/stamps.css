@@ -34,7 +34,8 @@ ul { display: flex; justify-content: space-between; margin: 0; padding: 0; list-
 .for-express { --dye: #7a3e9d; --turn: 3; rotate: 2.5deg }
 
 @media (max-width: 359px) {
-  .stamp { width: 64px; height: 80px; padding: 5px }
+  .stamp { width: 64px; height: 80px; padding: 3px }
+  .earned { padding: 5px }
   .print { font-size: 10px }
 }
 
