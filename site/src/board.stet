@@ -4,6 +4,7 @@ import ./game
 import ./hand
 import ./hunches { Hunches }
 import ./keys
+import ./panel/log
 import ./picture/chalk { Corners, Rings, Walk }
 import ./picture/frame { Spot }
 import ./picture/invitation { Invitation }
@@ -71,7 +72,7 @@ pub view Board() {
 view Survey() {
   <Hunches/>
   <Fence/>
-  <Tracks rolls={game.heard} rings={hand.draft.rings}/>
+  <Tracks rolls={game.heard} rings={hand.draft.rings} picked={log.picked}/>
   <Rings rings={hand.draft.rings} has_handles={hand.tool == :mark}/>
   <Walk sketch={hand.draft}/>
   for i, mailbox in game.current.mailboxes() key i {

@@ -15,7 +15,7 @@ pub view Help(on.close) {
     <ol>
       <li>
         <b>"Roll"</b>
-        " the cart along straight lines. You learn how many dogs' circles touch each line, and nothing else. A graze counts, and stakes never move."
+        " the cart along straight lines. You learn how many dogs' circles touch each line, and nothing else. A graze counts, and stakes never move. Point at a count in the log, or tap it, to find its line."
       </li>
       <li>
         <b>"Mark"</b>
@@ -45,6 +45,7 @@ pub view Help(on.close) {
       <p>
         "In the yard, the arrows move a cursor, and Shift makes their steps small. Press Enter at two points of a line, at each end of a drag on a ring, or at each corner of the walk. In Adjust, Enter takes hold of a corner or a leg, and lets go. Press it twice on a corner to remove that."
       </p>
+      <p>"In the log, the arrows go from count to count, and pick out each one's line."</p>
       <shortcuts.Sheet commands={keys.commands}/>
     </details>
     <footer><button class="primary" on.click={on.close()}>"Back to the yard"</button></footer>

@@ -19,7 +19,8 @@ li {
 }
 
 .spare { background: none; border: 1px dashed color-mix(in srgb, var(--foreground) 28%, transparent) }
-.rolled { background: var(--barks); border-color: var(--ink); color: var(--ink) }
+.rolled { background: var(--barks); border-color: var(--ink); color: var(--ink); cursor: pointer }
+.picked { outline: 2px solid var(--foreground); outline-offset: 1px }
 
 /* On a phone the tools come first, to be near the yard. */
 @media (max-width: 640px) {

@@ -10,6 +10,12 @@ text { fill: var(--ink); font-weight: 700; text-anchor: middle; dominant-baselin
 .face.fits { scale: calc(var(--figure-scale) * 0.75) }
 .face circle, .bubble rect { fill: var(--barks); stroke: var(--ink); stroke-width: 1.6 }
 
+.track, .count { transition: opacity 0.12s }
+.track.dimmed, .count.dimmed { opacity: 0.22 }
+.track.picked { opacity: 1; stroke-width: calc(5px * var(--figure-scale)) }
+.picked .face { scale: calc(var(--figure-scale) * 1.15) }
+.picked .face circle { stroke-width: 3 }
+
 .tag rect { fill: var(--ink); stroke: var(--chalk) }
 .too-many rect { fill: var(--post-red) }
 .tag text { fill: white; font-size: 12px }

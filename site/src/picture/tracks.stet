@@ -34,13 +34,14 @@ pub view Stroke(line: Line, ...line) {
   <line x1={line.from.x} y1={line.from.y} x2={line.to.x} y2={line.to.y} .../>
 }
 
-// Once there are rings, the lines that they explain fade, and the others get a tag.
-pub view Tracks(rolls: List<Roll>, rings: List<Dog>) {
+// Once there are rings, the lines that they explain fade, and the others get a tag. While one roll
+// is picked, all the others fade.
+pub view Tracks(rolls: List<Roll>, rings: List<Dog>, picked: Size? = none) {
   live badges = place_badges(rolls)
 
   for i, roll in rolls key i {
     fits = not rings.is_empty() and roll.unexplained(rings) == 0
-    <Stroke class="track barks-{roll.barks}" class.fits={fits} line={roll.line}/>
+    <Stroke class="track barks-{roll.barks}" class.fits={fits} class.picked={picked == i} class.dimmed={(picked else i) != i} line={roll.line}/>
   }
   for i, roll in rolls key i {
     spot = @badges.get(i) else continue
@@ -48,16 +49,18 @@ pub view Tracks(rolls: List<Roll>, rings: List<Dog>) {
       spot={spot}
       barks={roll.barks}
       unexplained={if rings.is_empty() { none } else { roll.unexplained(rings) }}
+      class.picked={picked == i}
+      class.dimmed={(picked else i) != i}
     />
   }
 }
 
-view Badge(spot: Spot, barks: Size, unexplained: Int?) {
+view Badge(spot: Spot, barks: Size, unexplained: Int?, ...g) {
   // The tag is on the side toward the middle of the yard, where it can't be cut off.
   tag_x = if spot.x < F64(yard_width / 2) { 12 } else { -12 }
   tag_y = if spot.y < F64(yard_depth / 2) { 15 } else { -15 }
 
-  <g class="count barks-{barks}" transform={spot.placement()}>
+  <g class="count barks-{barks}" transform={spot.placement()} ...>
     <g class="face" class.fits={unexplained == 0}>
       <circle r="13"/>
       <text>"{barks}"</text>
