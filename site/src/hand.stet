@@ -15,8 +15,8 @@ pub table Tool | title: Str {
 }
 
 pub table WalkMode | title: Str {
-  draw   | "Draw"
-  adjust | "Adjust"
+  draw             | "Draw"
+  adjust           | "Adjust"
 }
 
 // A dragged walk gets a stop about this often.
@@ -72,7 +72,8 @@ pub live held_on_walk = if @is_adjusting {
   none
 }
 
-live is_adjusting_drag = @is_adjusting and @pressed_at is some(start) and not is_click(start, @pointer)
+live is_adjusting_drag =
+  @is_adjusting and @pressed_at is some(start) and not is_click(start, @pointer)
 
 // Which of the draft's stops is in hand, or would be. A leg has none until it's dragged.
 pub live held_corner = match @held_on_walk {
@@ -133,7 +134,12 @@ pub fn move(place: Place) {
 pub fn release() {
   if @pressed_at is none { return }
   first_click = if @pin is none and not @is_real_drag { @pivot } else { none }
-  if @aimed_line is some(line) { game.roll(line) } else { game.redraw(with_drag(game.current.sketch)) }
+  if @aimed_line is some(line) {
+    game.roll(line)
+  } else {
+    game.redraw(with_drag(game.current.sketch))
+  }
+
   cancel()
   @pin = first_click
 }

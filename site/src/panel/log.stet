@@ -2,7 +2,8 @@
 import widgets/list_keys
 import ../game
 
-// These are positions in the list of rolls. A tap or the keys choose one, until the focus leaves it.
+// These are positions in the list of rolls. A tap or the keys choose one, until the focus leaves
+// it.
 var pointed_at: Size? = none
 var chosen: Size? = none
 

@@ -41,7 +41,13 @@ pub view Tracks(rolls: List<Roll>, rings: List<Dog>, picked: Size? = none) {
 
   for i, roll in rolls key i {
     fits = not rings.is_empty() and roll.unexplained(rings) == 0
-    <Stroke class="track barks-{roll.barks}" class.fits={fits} class.picked={picked == i} class.dimmed={(picked else i) != i} line={roll.line}/>
+    <Stroke
+      class="track barks-{roll.barks}"
+      class.fits={fits}
+      class.picked={picked == i}
+      class.dimmed={(picked else i) != i}
+      line={roll.line}
+    />
   }
   for i, roll in rolls key i {
     spot = @badges.get(i) else continue
