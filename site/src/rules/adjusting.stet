@@ -21,6 +21,12 @@ fn landing(place: Place, stops: [Point], mailboxes: [Point]) -> Point {
   claim not (mailboxes.has(result) and stops.has(result))
   claim if not (mailboxes.has(dropped) and stops.has(dropped)) { result == dropped }
 
+  // Otherwise it goes straight down, and past nothing but mailboxes.
+  claim result.x == dropped.x and result.y >= dropped.y
+  claim every passed: Point {
+    if passed.x == dropped.x and dropped.y <= passed.y < result.y { mailboxes.has(passed) }
+  }
+
   var spot = place.nearest_point()
   while mailboxes.has(spot) and stops.has(spot) { spot.y += 1 }
   spot
@@ -49,6 +55,11 @@ pub fn adjust(edit sketch: Sketch, from: Place, to: Place, mailboxes: [Point]) {
   }
 
   held = hold_at(from, sketch, mailboxes) else return
+
+  // Before the change, every stop at a mailbox is at one that has been reached.
+  prove before.filter(stop => mailboxes.has(stop) and before.has(stop))
+    == before.filter(stop => mailboxes.has(stop))
+
   match held {
     :corner(index) if is_click(from, to) => _ = sketch.stops.remove(index)
     :corner(index) => {

@@ -1,5 +1,5 @@
 // Which corner or leg of the walk a press takes hold of.
-import ./geometry { Line, Place, Point }
+import ./geometry { Circle, Line, Place, Point }
 import ./sketch { Sketch }
 
 // The numbers are positions in the sketch's list of stops. A leg has that of the stop at its end.
@@ -26,6 +26,13 @@ fn gap_to_point(place: Place, point: Point) -> Gap {
 
 // The leg's nearest point is one of its ends, or else the foot of the perpendicular.
 fn gap_to_leg(place: Place, leg: Line) -> Gap {
+  // On the grass, this agrees with the test for touching, which touching.stet proves right.
+  claim every circle: Circle {
+    if Place(circle.center) == place {
+      circle.touches(leg) == (result.part <= circle.radius * circle.radius * result.whole)
+    }
+  }
+
   (run, rise) = (leg.to.x - leg.from.x, leg.to.y - leg.from.y)
   (x, y) = (place.x - leg.from.x, place.y - leg.from.y)
   squared_length = run * run + rise * rise
@@ -57,6 +64,12 @@ fn nearest(gaps: [Gap?]) -> Size? {
 
   var best: (Size, Gap)? = none
   for i, candidate in gaps {
+    invariant if best is some((chosen, least)) {
+      is_nearest(chosen, gaps[..i]) and gaps[chosen] == least
+    } else {
+      are_out_of_reach(gaps[..i])
+    }
+
     gap = candidate else continue
     if not gap.is_in_reach() { continue }
     if best is some((_, least)) and not gap.is_at_most(least) { continue }
