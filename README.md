@@ -74,19 +74,29 @@ The proofs are about site/src/rules, and cover calls that return. No proof says 
 **Stamps are earned as "How to play" says.**
 
 - Proved: a dog is located just when some ring has its stake and its rope each right to within three feet, and one ring never locates two dogs (outcome.stet).
-- Proved: a finished visit earns one stamp just when no leg touches a circle, one just when every dog is located, and one just when it has both in no more rolls than par. An unfinished visit earns none (visit.stet). Saving a visit never lowers a street's best, and only raises it to what that visit earned (logbook.stet).
+- Proved: a finished visit earns one stamp just when no leg touches a circle, one just when every dog is located, and one just when it has both in no more rolls than par. Express is below. An unfinished visit earns none (visit.stet). Saving a visit never lowers a street's best, and only raises it to what that visit earned (logbook.stet).
 
 **Express is earned just when the walk is unbitten and within the allowance, and it can be earned in every yard.** A walk's length is the sum of its legs from the gate, steps aside included, each rounded to the nearest inch. The allowance is the length of the walk that clicking the safe route's corners draws, plus five feet. All four stamps make "Special delivery!", and "First class!" takes the other three.
 
+- Proved: a finished visit earns Express just when no leg touches a circle and its length is at most the allowance, and then every letter has been delivered (visit.stet). Each leg's length is within half an inch of the truth (geometry.stet), and the walk's is their sum (sketch.stet).
+- Only tested: that the allowance is measured along the right walk, and the headlines. At all 4,995 addresses, clicking the safe route's corners earns Express (visit.tests), and the allowance matches a fingerprint (allowance.tests). A finished visit is judged whenever it's opened, so the safe routes and what a click draws mustn't change the allowances.
+
 **Until setting off, nothing that the page shows, sounds or saves tells the allowance,** or whether the walk is within it. The report then gives the length and the allowance, even after a bite.
 
+- Proved: the allowance is worked out from a yard, and until then a visit neither hands over its yard nor has any stamps (visit.stet). The compiler's check on who reads the yard, above, covers it too.
+- Only tested: that two yards with the same mailboxes have the same page, saves and sounds for a walk that's within just one's allowance, and while it's dragged to within both (secrecy.tests).
+
 **Adjusting never loses a mailbox that the walk had reached, or changes their order,** and does nothing after setting off. Every stop that isn't a mailbox is a corner. A press takes the nearest corner within 20 inches, or else the nearest leg, and the later one wins a tie. A corner moves by as much as the drag, and a leg gets a new corner where the drag ends, both inside the fence. A drag of under six inches is a click, which removes a corner. Nothing snaps or steps aside to a mailbox.
+
+- Proved of any press and release (adjusting.stet): the stops at the mailboxes that had been reached stay as they were, in order. It moves, adds or removes one corner as above, or does nothing, and leaves the rings alone. A corner that would land on one of those mailboxes goes just below it. After setting off, no change to the sketch is taken (visit.stet).
+- Proved: a press takes the corner or the leg that's given above, with distances compared exactly (hold.stet). For a press on the sidewalk, the formula for its distance to a leg is only tested.
+- Only tested: that the page hands over the press and the release, by mouse, finger and keys, and the handles, Escape, Undo and saving.
 
 **Only tested,** besides:
 
 - Where a drag puts a ring.
 - The hunches, and that following them can find every dog within par, at the first house of each street.
-- Links, and all that the page draws and says. Page tests use a mouse, fingers and keys. They hear the tones that go to the speaker, but not what the browser makes of them.
+- Links, and all that the page draws and says, including the scale and the line that a count picks out. Page tests use a mouse, fingers and keys. They hear the tones that go to the speaker, but not what the browser makes of them.
 
 ## What the brief left open
 
@@ -97,8 +107,8 @@ The proofs are about site/src/rules, and cover calls that return. No proof says 
 - You may set off without marking every dog, at the cost of two stamps.
 - Delivering means stepping to the mailbox. A walk that passes within two feet of a waiting one steps aside to it, and back, from a place that's rounded to the inch. So a silent line that's within two inches of a circle can still end in a bite.
 - A click or Enter in a mailbox's area, up to 18 inches to its side and 42 above it, means that mailbox, even if it was meant for the grass behind. That can swing a leg into a circle, but the walk shows before setting off, and can be undone.
-- Adjusting measures presses and drags from where the pointer really is, even on the sidewalk. The walk stays as it is until a drag is six inches long.
-- A count that's pointed at, tapped or reached by keys picks out its line and its badge. The log is one stop for Tab, and the arrows move along it.
+- Adjusting measures presses and drags from where the pointer really is, even on the sidewalk. The walk stays as it is until a drag is six inches long. The picture and the length follow a drag, and the panel's advice changes when it's let go.
+- A count that's pointed at, tapped or reached by keys picks out its line and its badge. The log is one stop for Tab, and the arrows move along it. A tap also scrolls the yard into sight, and its line stays picked until the focus moves or the cart rolls.
 - A saved best keeps its number, even if the visit that earned it is now judged Express too.
 - Resume offers only a street's latest yard, if that's unfinished. An earlier one needs its link, or Back.
 - The browser keeps the last 50 yards that you played, and your best on each street. An older yard starts afresh. It saves moves and not dogs, so the way that yards are laid out mustn't change.
@@ -109,7 +119,7 @@ The proofs are about site/src/rules, and cover calls that return. No proof says 
 
 In site/src, rules/ has the game, with no vars or views. picture/ draws the yard, and panel/ is the envelope beside it. game.stet holds the visit that's being played, hand.stet turns presses into moves, and speaker.stet alone makes sound.
 
-The page uses Stet's look, icons, tabs, dialogs, toasts, tooltips, shortcuts and undo. It leaves out these parts:
+The page uses Stet's look, icons, tabs, dialogs, toasts, tooltips, shortcuts, list keys and undo. It leaves out these parts:
 
 - extra/zoomable and extra/gestures, because they use a drag to pan, and here every drag draws. The whole yard always shows.
 - extra/data_table, because there's no table. The streets and the dogs are lists of at most five, with no columns to head or sort.
