@@ -19,8 +19,7 @@ It's written in Stet, whose pages are experimental. It has only been tried in Ch
 
 ## Questions for the owner
 
-- What should happen to a corner that's dropped exactly on a mailbox? If the walk already stops there, a second stop could change the order of the mailboxes, and could never be removed. So for now the corner lands an inch below, and stays a corner. On a waiting mailbox, it becomes that mailbox's stop.
-- Should the Walk tool remember Adjust? For now it starts in Draw whenever you come to it from another tool, another yard or a reload.
+- Should Straighten ever skip a stop at a mailbox? The ticket's words would let it, when the mailbox is within a foot of the new leg. But adjusting never loses a mailbox, and the stops at them stay put. So it skips none of those, not even a second stop at the same mailbox.
 
 ## The rules that it keeps
 
@@ -86,11 +85,13 @@ The proofs are about site/src/rules, and cover calls that return. No proof says 
 - Proved: the allowance is worked out from a yard, and until then a visit neither hands over its yard nor has any stamps (visit.stet). The compiler's check on who reads the yard, above, covers it too.
 - Only tested: that two yards with the same mailboxes have the same page, saves and sounds for a walk that's within just one's allowance, and while it's dragged to within both (secrecy.tests).
 
-**Adjusting never loses a mailbox that the walk had reached, or changes their order,** and does nothing after setting off. Every stop that isn't a mailbox is a corner. A press takes the nearest corner within 20 inches, or else the nearest leg, and the later one wins a tie. A corner moves by as much as the drag, and a leg gets a new corner where the drag ends, both inside the fence. A drag of under six inches is a click, which removes a corner. Nothing snaps or steps aside to a mailbox.
+**Adjusting never loses a mailbox that the walk had reached, or changes their order,** and does nothing after setting off. Every stop that isn't a mailbox is a corner. A press takes the nearest corner within 20 inches, or else the nearest leg, and the later one wins a tie. A corner moves by as much as the drag, and a leg gets a new corner where the drag ends, both inside the fence. A drag of under six inches is a click, which removes a corner. Nothing snaps or steps aside to a mailbox. A corner that's dropped exactly on a mailbox where the walk already stops lands an inch below, and stays a corner. Dropped exactly on a waiting mailbox, it becomes that mailbox's stop. The Walk tool starts in Draw whenever you come to it from another tool, another yard or a reload.
 
 - Proved of any press and release (adjusting.stet): the stops at the mailboxes that had been reached stay as they were, in order. It moves, adds or removes one corner as above, or does nothing, and leaves the rings alone. A corner that would land on one of those mailboxes goes just below it. After setting off, no change to the sketch is taken (visit.stet).
 - Proved: a press takes the corner or the leg that's given above, with distances compared exactly (hold.stet). For a press on the sidewalk, the formula for its distance to a leg is only tested.
 - Only tested: that the page hands over the press and the release, by mouse, finger and keys, and the handles, Escape, Undo and saving.
+
+**Straightening never adds or moves a stop, and the walk ends where it did. Every stop that it drops is within a foot of the leg that replaces it, and a walk that touched no ring still touches none.** From the gate, the walk goes straight to the latest stop that it can, and on from there in the same way. It can skip stops only if each is a corner within a foot of the new leg's nearest point, and that leg touches none of the player's rings. Exactly a foot is within, and a ring's rim counts as touching. Where it can skip none, the leg stays as it is. One press of Straighten, in Adjust, goes along the walk once. It's saved, and is one step for Undo, unless it drops nothing.
 
 **Only tested,** besides:
 
