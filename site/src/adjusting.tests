@@ -1,8 +1,8 @@
 // The Walk tool's Adjust mode. These are all at 41 Terrier Terrace.
 import test_tabs { BrowserTab, css }
 import ./player {
-  attributes, click_at, drag, ends, finish, open_with_walk, shown_length, start_drag, terrace, walk,
-  yard,
+  adjusting, attributes, click_at, drag, ends, finish, handles, open_with_walk, shown_length,
+  start_drag, terrace, walk, yard,
 }
 
 with test_tabs
@@ -12,18 +12,6 @@ const short_walk: List<(Int, Int)> = [(216, 576), (120, 480), (216, 216), (48, 1
 
 // Both of those end like this.
 const round = "120,480 216,216 48,168"
-
-fn adjusting(clicks: [(Int, Int)]) -> BrowserTab {
-  tab = open_with_walk(terrace, clicks)
-  tab.click("Adjust")
-  tab
-}
-
-fn handles(tab: BrowserTab) -> List<Text> {
-  List.filled_by(tab.count(css(".corner")), index => {
-    attributes(tab, "#yard :nth-child({index + 1} of .corner)", ["cx", "cy"])
-  })
-}
 
 fn mode(tab: BrowserTab) -> List<Text> { tab.texts(css(".modes [aria-pressed=true]")) }
 

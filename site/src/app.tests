@@ -25,6 +25,7 @@ test "the help gives the rules' own numbers, and closes" {
   expect tab.has_text(css("dialog"), "within 3 feet") and tab.has_text(css("dialog"), "4 feet wide")
   expect tab.has_text(css("dialog p", showing: "Express"), "its safe route, plus 5 feet")
   expect tab.has_text(css("dialog p", showing: "To shorten a walk"), "Drag a corner to move it")
+  expect tab.has_text(css("dialog p", showing: "Straighten"), "within a foot of a straight leg")
   tab.click("Back to the yard")
   expect tab.count(css("dialog")) == 0
 }

@@ -3,6 +3,7 @@ import extra/undo
 import ./picture/journey { Journey }
 import ./rules/geometry { Line }
 import ./rules/sketch { Sketch }
+import ./rules/straightening { straightened }
 import ./rules/street { Address }
 import ./rules/visit { Visit }
 import ./saved
@@ -101,6 +102,8 @@ pub fn remove_ring(index: Int) {
 }
 
 pub fn clear_walk() { redraw(Sketch { rings: @current.sketch.rings }) }
+
+pub fn straighten_walk() { redraw(straightened(@current.sketch, @current.mailboxes())) }
 
 pub fn undo_drawing() {
   var sketch = @current.sketch

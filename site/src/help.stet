@@ -38,7 +38,9 @@ pub view Help(on.close) {
     </p>
     <p>
       "To shorten a walk, choose " <b>"Adjust"</b>
-      " in the Walk tool. Drag a corner to move it, drag a leg to give it a new corner, or click a corner to remove it. The gate and the stops at mailboxes stay put, and a mailbox that's only passed stays waiting."
+      " in the Walk tool. Drag a corner to move it, drag a leg to give it a new corner, or click a corner to remove it. The gate and the stops at mailboxes stay put, and a mailbox that's only passed stays waiting. "
+      <b>"Straighten"</b>
+      " drops the corners that are within a foot of a straight leg, if that leg touches none of your rings."
     </p>
     <details>
       <summary>"Keyboard"</summary>

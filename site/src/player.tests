@@ -70,6 +70,18 @@ pub fn open_with_walk(address: Str, clicks: [(Int, Int)]) -> BrowserTab {
   tab
 }
 
+pub fn adjusting(clicks: [(Int, Int)]) -> BrowserTab {
+  tab = open_with_walk(terrace, clicks)
+  tab.click("Adjust")
+  tab
+}
+
+pub fn handles(tab: BrowserTab) -> List<Text> {
+  List.filled_by(tab.count(css(".corner")), index => {
+    attributes(tab, "#yard :nth-child({index + 1} of .corner)", ["cx", "cy"])
+  })
+}
+
 pub fn walk(tab: BrowserTab) -> Text? { tab.attribute(css(".swath"), "points") }
 
 pub fn shown_length(tab: BrowserTab) -> Text { tab.texts(css(".length b")).join(" and ") }

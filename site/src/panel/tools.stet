@@ -145,6 +145,11 @@ view Walking() {
     <button class="small" disabled={@sketch.stops.is_empty()} on.click={game.clear_walk()}>
       <Icon name={icons.eraser}/>"Clear"
     </button>
+    if hand.is_adjusting {
+      <button class="small" disabled={@sketch.stops.is_empty()} on.click={game.straighten_walk()}>
+        <Icon name={icons.ruler}/>"Straighten"
+      </button>
+    }
   </div>
   if @unmarked > 0 {
     <p class="muted">
