@@ -113,6 +113,21 @@ test "nothing shows whether a ring is right or a walk is safe, before setting of
   })
 }
 
+test "a walk is straightened alike, whether or not that takes it into a dog's circle" {
+  set_time_limit(240s)
+  expect_twins_alike((tab, house) => {
+    // The corner keeps this walk clear of the second dog. The first can't reach it either way.
+    tab.click("Walk")
+    click_each(tab, [(326, 198), (300, 72)])
+    tab.click("Adjust")
+    tab.click("Straighten")
+    expect attributes(tab, ".swath", ["points"]) == "360,576 300,72"
+    expect count_barks(dogs_at(house, :puppy), line(360, 576, 300, 72))
+      == if house == twin_houses.0 { 0 } else { 1 }
+    whole_page(tab, house)
+  })
+}
+
 test "a count that differs doesn't show while aiming, or until the cart has stopped" {
   set_time_limit(120s)
   expect_twins_alike((tab, house) => {
