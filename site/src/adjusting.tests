@@ -148,6 +148,21 @@ test "the Walk tool starts in Draw, which has no handles and adds to the walk" {
   expect mode(tab) == ["Draw"]
 }
 
+test "the Walk tool is back in Draw after a reload, and in another yard" {
+  tab = adjusting([])
+  expect mode(tab) == ["Adjust"]
+  if each(false, true) {
+    tab.reload()
+  } else {
+    tab.click("Streets")
+    tab.click(css("dialog li:first-child button"))
+    expect not tab.is_visible("41 Terrier Terrace")
+  }
+
+  tab.click("Walk")
+  expect mode(tab) == ["Draw"]
+}
+
 test "nothing can be adjusted after setting off" {
   set_time_limit(120s)
   tab = adjusting(short_walk)
