@@ -12,11 +12,11 @@ fn shortcut(sketch: Sketch, first: Size, last: Size) -> Line {
 // mailbox is never skipped, since passing a mailbox doesn't deliver to it.
 fn can_skip(sketch: Sketch, first: Size, last: Size, mailboxes: [Point]) -> Bool {
   leg = shortcut(sketch, first, last)
-  are_slight = sketch.stops[first..last].all(stop => {
+
+  // The rings come first because they're few, and a scribble inside one can have many stops.
+  not sketch.crosses_a_ring(leg) and sketch.stops[first..last].all(stop => {
     Circle { center: stop, radius: foot }.touches(leg) and not mailboxes.has(stop)
   })
-
-  are_slight and not sketch.crosses_a_ring(leg)
 }
 
 // The latest stop that the walk can go straight to, when it would have gone to `first`. A stop that

@@ -92,3 +92,9 @@ test "a wobbly walk among rings and mailboxes is straightened as the model says"
   expect straightened(Sketch { rings, stops }, mailboxes)
     == Sketch { rings, stops: model(gate, stops, rings, mailboxes) }
 }
+
+// The work here is cubic if the stops are measured before the rings.
+test "a long scribble along one line inside a ring is left as it is, in good time" {
+  stops = List.filled_by(2000, i => point(360, 100 + 25 * (i % 2)))
+  expect after_press(stops, rings: [dog_at(360, 120, 150)]) == stops
+}
