@@ -69,8 +69,6 @@ fn kept_stops(sketch: Sketch, mailboxes: [Point]) -> List<Size> {
 
     last = next_stop(sketch, first, mailboxes)
     prove sketch.stops[first..last].filter(stop => mailboxes.has(stop)).is_empty()
-    prove sketch.stops[..last + 1]
-      == sketch.stops[..first] + sketch.stops[first..last] + [sketch.stops[last]]
     kept.push(last)
     first = last + 1
   }
