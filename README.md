@@ -4,7 +4,7 @@ A geometry puzzle for a new letter carrier. Tall grass hides some dogs, each on 
 
 1. **Roll.** Drag a line, or click two of its points. The cart runs from fence to fence, and you hear how many dogs can reach it.
 2. **Mark.** Drag out a ring for each dog. Lines that your rings don't explain are tagged, as +1 or −1.
-3. **Walk.** Draw a walk from the gate to every mailbox, adjust it until it's short, and set off. The grass is mown as you go, and you get one try.
+3. **Walk.** Draw a walk from the gate to every mailbox, straighten and adjust it until it's short, and set off. The grass is mown as you go, and you get one try.
 
 Faint *hunches* show ways that the dogs could be staked, and gather as your lines add up. They're a sample, so a dog can be where there's none. Turn them off for a harder puzzle.
 
@@ -89,9 +89,12 @@ The proofs are about site/src/rules, and cover calls that return. No proof says 
 
 - Proved of any press and release (adjusting.stet): the stops at the mailboxes that had been reached stay as they were, in order. It moves, adds or removes one corner as above, or does nothing, and leaves the rings alone. A corner that would land on one of those mailboxes goes just below it. After setting off, no change to the sketch is taken (visit.stet).
 - Proved: a press takes the corner or the leg that's given above, with distances compared exactly (hold.stet). For a press on the sidewalk, the formula for its distance to a leg is only tested.
-- Only tested: that the page hands over the press and the release, by mouse, finger and keys, and the handles, Escape, Undo and saving.
+- Only tested: that the page hands over the press and the release, by mouse, finger and keys, and the handles, Escape, Undo, saving and starting in Draw.
 
-**Straightening never adds or moves a stop, and the walk ends where it did. Every stop that it drops is within a foot of the leg that replaces it, and a walk that touched no ring still touches none.** From the gate, the walk goes straight to the latest stop that it can, and on from there in the same way. It can skip stops only if each is a corner within a foot of the new leg's nearest point, and that leg touches none of the player's rings. Exactly a foot is within, and a ring's rim counts as touching. Where it can skip none, the leg stays as it is. One press of Straighten, in Adjust, goes along the walk once. It's saved, and is one step for Undo, unless it drops nothing.
+**Straightening never adds or moves a stop, and the walk ends where it did. Every stop that it drops is within a foot of the leg that replaces it, and a walk that touched no ring still touches none.** From the gate, the walk goes straight to the latest stop that it can, and on from there in the same way. It can skip stops only if each is a corner within a foot of the new leg's nearest point, and that leg touches none of the player's rings. Exactly a foot is within, and a ring's rim counts as touching. Where it can skip none, the leg stays as it is. One press of Straighten, in Adjust, goes along the walk once. It's saved, and is one step for Undo, unless it drops nothing. It knows nothing of the dogs, so it can take a safe walk into a circle that has no ring.
+
+- Proved of any walk, rings and mailboxes (straightening.stet): all that's in bold above, that each stop it goes to is the latest that it can, and that the rings and the stops at mailboxes stay as they were, in order.
+- Only tested: the button, that it hands over the yard's mailboxes, and Undo, saving, the length and the handles. So is that a press leaves the same page in two yards, when it leads into a dog's circle in just one (secrecy.tests).
 
 **Only tested,** besides:
 
