@@ -23,84 +23,93 @@ It's written in Stet, whose pages are experimental. It has only been tried in Ch
 
 ## The rules that it keeps
 
-The proofs are about site/src/rules, and cover calls that return. No proof says what the page draws.
+The proofs are about site/src/rules, and cover calls that return. Three things are only tested, for every rule below:
+
+- What the page draws, says and sounds. Page tests hear the tones that go to the speaker, but not what the browser makes of them.
+- That the page hands the rules just what the player did, by mouse, finger or keys. That includes its buttons, Undo, Escape and turning pixels into inches.
+- The trip through the browser's storage.
+
+REVIEWS.md has the bugs that are known in those parts.
 
 **The bark count is exactly the number of dogs whose circles touch the cart's line,** with each dog counted once.
 
 - Proved of every roll in every visit (visit.stet). A circle touches a line just when some point of the line is in it or on its rim (touching.stet). That's worked out in whole inches, with no rounding.
 
-**The cart runs along the line that the player drew,** through two points on the grass or beyond the fence, given by a drag or by two clicks. It runs from fence to fence, with its ends rounded to the inch, and the line that shows while aiming is the one that's rolled. If both points are on or beyond the same side of the fence, it runs along that side. Otherwise, a line that misses the yard or only meets a corner doesn't show, and costs no roll.
+**The cart runs along the line that the player drew,** from fence to fence, and the line that shows while aiming is the one that's rolled. A drag or two clicks give two points, on the grass or beyond the fence, each to the nearest inch. If both are on or beyond the same side of the fence, the cart runs along that side. Otherwise, a line that misses the yard or only meets a corner doesn't show, and costs no roll.
 
-- Proved of any two points in whole inches (cart.stet, crossing.stet): apart from a roll along the fence, the cart starts within half an inch of where their line comes into the yard, and stops within half an inch of where it leaves. A line across the grass is refused only if the points are within two feet of each other, or both its ends round to one corner.
-- Proved: two points on or beyond one side give that whole side, just when their nearest points on the fence are more than two feet apart.
-- Only tested: that the page hands over the points that the player gave, each to the nearest inch, and shows and rolls the line that comes back. aiming.tests drags and clicks between every two parts of the grass and the sidewalks.
+- Proved of any two points (cart.stet, crossing.stet): the cart starts and stops within half an inch of where their line crosses the fence. A line across the grass is refused only if the points are within two feet of each other, or both its ends round to one corner.
+- Proved: two points on or beyond one side give that whole side, just when they're more than two feet apart along it.
 
-**The player learns only the counts,** until setting off. Nothing that the page shows or sounds tells which dogs barked. The address and the mailboxes show from the start.
+**Until setting off, the player learns only the counts,** the address and the mailboxes. Nothing that the page shows, sounds or saves tells which dogs barked, or the allowance for Express, or whether the walk is within it.
 
-- Proved: until then, a visit doesn't hand over its yard, and what it tells the page depends on the dogs only through the counts and the mailboxes (visit.stet).
-- Checked by the compiler: the page reads a visit's yard only through the four methods that those proofs cover, and lays one out only to begin a visit (app.stet). So a new question that reads the yard for itself is refused, even in visit.stet. Outside that file, only game.stet and the logbook can call a visit's moves to roll or set off, and only speaker.stet can use the browser's audio (package.stet).
-- Only tested: that the page gives nothing away. Two yards with the same mailboxes and different dogs have the same text, elements, saves, sounds and common attributes, while aiming, rolling, marking and drawing a walk (secrecy.tests). Those have one dog each. Yards with two dogs and with five are compared after rolls that have the same counts from different dogs. That leaves out their mailboxes, which differ, and the hunches, which keep clear of those.
+- Proved: until then, a visit keeps its yard to itself and has no stamps. What it tells the page depends on the dogs only through the counts and the mailboxes (visit.stet).
+- Checked by the compiler: the page reads a visit's yard only in the ways that those proofs cover, and lays one out only to begin a visit (app.stet). Only game.stet and the logbook can tell a visit to roll or set off, and only speaker.stet can make sound (package.stet).
+- Not proved: that the page gives nothing away by some other route. The address settles where the dogs are, and in a few yards a hunch does briefly show the real dog (REVIEWS.md).
+- Only tested: a few pairs of yards with different dogs give the same page, saves and sounds for as long as their counts agree (secrecy.tests). The hunches and the mailboxes are compared only in yards with one dog.
 
 **The mailboxes are a clue, and "How to play" says so.** Each is more than two feet clear of every dog's circle, and some dog can reach the straight walk to it from the gate. The hunches use only the first of those facts.
 
-- Proved of every yard that's laid out (street.stet). What the help says is only tested.
+- Proved of every yard that's laid out (street.stet).
 
 **A yard is kept only if a comfortably wide safe route reaches every mailbox.** The route starts at the gate, is more than two feet from every circle, and has its corners at least two feet from the fence.
 
-- Checked at run time, for every yard as it's made. What's proved is that no yard can be made without passing, and that every such route passes (yard.stet).
+- Checked for every yard as it's made. What's proved is that no yard can be made without passing, and that every such route passes (yard.stet).
 - Proved: a yard has its street's numbers of dogs and mailboxes, and its ropes are in the street's range (street.stet).
-- Only tested, at all 4,995 addresses: that a yard is found. The proofs about visits assume so.
+- Proved: a walk along exactly that route is never caught (outcome.stet).
+- Only tested, at all 4,995 addresses: that a yard is found, which the other proofs assume. So is that it's won by dragging along its route, by clicking the route's corners, or by clicking five inches to one side of them all.
 
 **Stakes never move, and a link or a saved game always leads to the same dogs.**
 
-- Proved: every visit has the yard that's laid out for its address, and no move changes that address (visit.stet). Resuming an address gives its yard, whatever the logbook holds (logbook.stet).
-- Only tested: that the layout stays as it was published. street.tests has a fingerprint of the dogs and mailboxes at all 4,995 addresses, and saving.tests opens an old save. Run `stet test --js site/src/rules/street.tests` to try the fingerprints on the page's JavaScript too.
-- Only tested, after each event of every page test: that the visit being played is the one in the address bar.
+- Proved: every visit has the yard that's laid out for its address, and no move changes that address (visit.stet). That holds for a resumed visit too, whatever was saved (logbook.stet).
+- Only tested: that a link opens the address that it names, and that the yards stay as they were published. street.tests has a fingerprint of all 4,995, and saving.tests opens an old save. Run `stet test --js site/src/rules/street.tests` to try the fingerprints on the page's JavaScript too.
 
-**A roll can't be taken back, and you get one try at the walk.**
+**A roll can't be taken back, and you get one try at the walk,** for as long as the browser keeps that yard.
 
 - Proved: no move removes a roll. A walk can start only when it reaches every mailbox, and after that no move changes anything (visit.stet).
-- Proved: a visit is resumed just as it was saved, if it has no more rings than dogs. Saving leaves other yards' entries alone, except for pushing out the oldest of 50 (logbook.stet).
-- Only tested: that the page never draws too many rings, the trip through the browser's storage, and catching up with other tabs. The compiler checks that every save goes through the function that catches up first (app.stet). Browsers have no lock on storage, so if two tabs move within a few milliseconds, one move may be lost. A browser that's killed can lose its last minute of moves. A tab that can't save doesn't catch up either, and a reload gives back its rolls and its walk.
+- Proved: a visit is resumed just as it was saved, if it has no more rings than dogs. Saving leaves other yards alone, except for pushing out the oldest of 50 (logbook.stet).
+- Only tested: that the page never draws too many rings, and that a tab catches up with the others before it saves. The compiler checks that every save goes through the function that does so (app.stet).
+- Moves can still be lost. If two tabs move within a few milliseconds, one move may go, and a browser that's killed can lose its last minute. A tab that can't save doesn't catch up either. Reloading it loses its unsaved moves, so those rolls and that walk can be tried again.
 
 **The carrier is caught if, and only if, the walk touches a dog's circle.**
 
-- Proved, and so is that a walk whose stops are exactly the safe route's corners is never caught (outcome.stet). The dog that's picked to catch the carrier reaches the leg where the walk ends (picture/journey.stet).
-- Proved of each click (sketch.stet): its target is the point that was clicked, or the mailbox whose area that's in. It keeps the earlier stops, and adds only the target, the waiting mailboxes within two feet of the line to it, and the places where it turns aside for them. It misses none of those mailboxes, and ends within two feet of the target.
-- Proved: if the line to the target is more than two inches from a dog's circle, none of the legs that the click adds touches that circle (sketch.stet, street.stet). That doesn't cover the move from a mailbox's area to the mailbox, which can be nearly four feet.
-- Only tested, at all 4,995 addresses: that the yard is won by dragging along its safe route, by clicking its corners, or by clicking five inches to one side of them all. There are only example tests of turning pixels into inches, of the order of the mailboxes on one leg, that a mailbox is drawn within its area, and that keys do what a pointer does.
+- Proved (outcome.stet). The dog that's blamed is one that reaches the leg where the walk ends (picture/journey.stet).
+
+**A click takes the walk to that point, by way of the waiting mailboxes within two feet of the line.** A point in a mailbox's area means the mailbox, which can be nearly four feet away. So the line is the one to the mailbox, and that can touch a dog's circle when the line to the point wouldn't.
+
+- Proved (sketch.stet): a click keeps the earlier stops, and misses none of those mailboxes. It adds only them, the places where it turns aside for them, and the line's end. The walk stops within two feet of that end.
+- Proved: if the line is more than two inches from a dog's circle, nothing that the click adds touches that circle (sketch.stet, street.stet).
+- Only tested: the order of the mailboxes on one line, and which points of a drag count as clicks.
 
 **Stamps are earned as "How to play" says.**
 
 - Proved: a dog is located just when some ring has its stake and its rope each right to within three feet, and one ring never locates two dogs (outcome.stet).
-- Proved: a finished visit earns one stamp just when no leg touches a circle, one just when every dog is located, and one just when it has both in no more rolls than par. Express is below. An unfinished visit earns none (visit.stet). Saving a visit never lowers a street's best, and only raises it to what that visit earned (logbook.stet).
+- Proved: a finished visit earns one stamp just when the walk is unbitten, one just when every dog is located, and one just when it has both in no more rolls than par. An unfinished visit earns none (visit.stet).
+- Proved: saving a visit never lowers a street's best, and only raises it to what that visit earned (logbook.stet).
 
-**Express is earned just when the walk is unbitten and within the allowance, and it can be earned in every yard.** A walk's length is the sum of its legs from the gate, steps aside included, each rounded to the nearest inch. The allowance is the length of the walk that clicking the safe route's corners draws, plus five feet. All four stamps make "Special delivery!", and "First class!" takes the other three.
+**Express is earned just when the walk is unbitten and within the allowance, and it can be earned in every yard.** A walk's length is the sum of its legs from the gate, steps aside included, each rounded to the nearest inch. The allowance is the length of the walk that clicking the safe route's corners draws, plus five feet. The report gives both, even after a bite. All four stamps make "Special delivery!", and "First class!" takes the other three.
 
-- Proved: a finished visit earns Express just when no leg touches a circle and its length is at most the allowance, and then every letter has been delivered (visit.stet). Each leg's length is within half an inch of the truth (geometry.stet), and the walk's is their sum (sketch.stet).
-- Only tested: that the allowance is measured along the right walk, and the headlines. At all 4,995 addresses, clicking the safe route's corners earns Express (visit.tests), and the allowance matches a fingerprint (allowance.tests). A finished visit is judged whenever it's opened, so the safe routes and what a click draws mustn't change the allowances.
+- Proved: when Express is earned, that every letter has then been delivered (visit.stet), and how a walk is measured (geometry.stet, sketch.stet).
+- Only tested, at all 4,995 addresses: that the allowance is measured along the right walk, and that clicking the safe route's corners earns Express (visit.tests, allowance.tests). A finished visit is judged whenever it's opened, so a fingerprint also keeps the allowances from changing.
 
-**Until setting off, nothing that the page shows, sounds or saves tells the allowance,** or whether the walk is within it. The report then gives the length and the allowance, even after a bite.
+**Adjusting never loses a mailbox that the walk had reached, or changes their order,** and does nothing after setting off. Every stop that isn't a mailbox is a corner.
 
-- Proved: the allowance is worked out from a yard, and until then a visit neither hands over its yard nor has any stamps (visit.stet). The compiler's check on who reads the yard, above, covers it too.
-- Only tested: that two yards with the same mailboxes have the same page, saves and sounds for a walk that's within just one's allowance, and while it's dragged to within both (secrecy.tests).
+A press takes the nearest corner within 20 inches, or else the nearest leg, and the later one wins a tie. A corner moves by as much as the drag, and a leg gets a new corner where the drag ends, both inside the fence. A drag of under six inches is a click, which removes a corner.
 
-**Adjusting never loses a mailbox that the walk had reached, or changes their order,** and does nothing after setting off. Every stop that isn't a mailbox is a corner. A press takes the nearest corner within 20 inches, or else the nearest leg, and the later one wins a tie. A corner moves by as much as the drag, and a leg gets a new corner where the drag ends, both inside the fence. A drag of under six inches is a click, which removes a corner. Nothing snaps or steps aside to a mailbox. A corner that's dropped exactly on a mailbox where the walk already stops lands an inch below, and stays a corner. Dropped exactly on a waiting mailbox, it becomes that mailbox's stop. The Walk tool starts in Draw whenever you come to it from another tool, another yard or a reload.
+Nothing snaps or steps aside to a mailbox. A corner that's dropped exactly on a mailbox where the walk already stops lands an inch below, and stays a corner. Dropped exactly on a waiting mailbox, it becomes that mailbox's stop. The Walk tool starts in Draw whenever you come to it from another tool, another yard or a reload.
 
-- Proved of any press and release (adjusting.stet): the stops at the mailboxes that had been reached stay as they were, in order. It moves, adds or removes one corner as above, or does nothing, and leaves the rings alone. A corner that would land on one of those mailboxes goes just below it. After setting off, no change to the sketch is taken (visit.stet).
-- Proved: a press takes the corner or the leg that's given above, with distances compared exactly (hold.stet). For a press on the sidewalk, the formula for its distance to a leg is only tested.
-- Only tested: that the page hands over the press and the release, by mouse, finger and keys, and the handles, Escape, Undo, saving and starting in Draw.
+- Proved of any press and release (adjusting.stet, visit.stet): the rule in bold. It moves, adds or removes one corner as above, or does nothing, and leaves the rings alone.
+- Only tested: that a press takes the nearest corner or leg (hold.tests). The claim in hold.stet measures and compares distances with the same helpers as the code, so it would miss a slip in those.
 
-**Straightening never adds or moves a stop, and the walk ends where it did. Every stop that it drops is within a foot of the leg that replaces it, and a walk that touched no ring still touches none.** From the gate, the walk goes straight to the latest stop that it can, and on from there in the same way. It can skip stops only if each is a corner within a foot of the new leg's nearest point, and that leg touches none of the player's rings. Exactly a foot is within, and a ring's rim counts as touching. Where it can skip none, the leg stays as it is. One press of Straighten, in Adjust, goes along the walk once. It's saved, and is one step for Undo, unless it drops nothing. It knows nothing of the dogs, so it can take a safe walk into a circle that has no ring.
+**Straightening never adds or moves a stop, and the walk ends where it did. Every stop that it drops is within a foot of the leg that replaces it, and a walk that touched no ring still touches none.** It knows nothing of the dogs, so it can take a safe walk into a circle that has no ring.
 
-- Proved of any walk, rings and mailboxes (straightening.stet): all that's in bold above, that each stop it goes to is the latest that it can, and that the rings and the stops at mailboxes stay as they were, in order.
-- Only tested: the button, that it hands over the yard's mailboxes, and Undo, saving, the length and the handles. So is that a press leaves the same page in two yards, when it leads into a dog's circle in just one (secrecy.tests).
+From the gate, the walk goes straight to the latest stop that it can, and on from there in the same way. It can skip stops only if each is a corner within a foot of the new leg's nearest point, and that leg touches none of the player's rings. Exactly a foot is within, and a ring's rim counts as touching. Where it can skip none, the leg stays as it is. One press of Straighten, in Adjust, goes along the walk once. It's saved, and is one step for Undo, unless it drops nothing.
+
+- Proved of any walk, rings and mailboxes (straightening.stet): the rules in bold, that each stop it goes to is the latest that it can, and that the rings and the stops at mailboxes stay as they were, in order.
 
 **Only tested,** besides:
 
 - Where a drag puts a ring.
 - The hunches, and that following them can find every dog within par, at the first house of each street.
-- Links, and all that the page draws and says, including the scale and the line that a count picks out. Page tests use a mouse, fingers and keys. They hear the tones that go to the speaker, but not what the browser makes of them.
 
 ## What the brief left open
 
@@ -110,7 +119,7 @@ The proofs are about site/src/rules, and cover calls that return. No proof says 
 - The cart lasts for half as many rolls again as par. Drawing can be undone, but a roll can't.
 - You may set off without marking every dog, at the cost of two stamps.
 - Delivering means stepping to the mailbox. A walk that passes within two feet of a waiting one steps aside to it, and back, from a place that's rounded to the inch. So a silent line that's within two inches of a circle can still end in a bite.
-- A click or Enter in a mailbox's area, up to 18 inches to its side and 42 above it, means that mailbox, even if it was meant for the grass behind. That can swing a leg into a circle, but the walk shows before setting off, and can be undone.
+- In Draw, a click, a drag or Enter in a mailbox's area, up to 18 inches to its side and 42 above it, means that mailbox, even if it was meant for the grass behind. That can swing a leg into a circle, but the walk shows before setting off, and can be undone.
 - Adjusting measures presses and drags from where the pointer really is, even on the sidewalk. The walk stays as it is until a drag is six inches long. The picture and the length follow a drag, and the panel's advice changes when it's let go.
 - A count that's pointed at, tapped or reached by keys picks out its line and its badge. The log is one stop for Tab, and the arrows move along it. A tap also scrolls the yard into sight, and its line stays picked until the focus moves or the cart rolls.
 - A saved best keeps its number, even if the visit that earned it is now judged Express too.
