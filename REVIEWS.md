@@ -47,3 +47,46 @@ The README allows each of these, or doesn't rule it out. I saw them all, and eac
 - **Work can go without a warning.** Playing a 51st yard erases the oldest, even if it's half done. After Clear and a reload, Undo can't bring the walk back.
 - **A mistyped link opens another yard without saying so.** `?street=Puppy&house=5` and `?street=puppy&house=1000` open the yard that was last played.
 - **A ring can't be started inside another, or within 20 inches of its rim.** At 135 Beagle Row, ring the dog at (384, 399) with 144 inches. A drag from the other dog's stake, (539, 359), then stretches the first ring. Just two of the 4,995 yards have a stake that near another dog's circle.
+
+## 2027-01-08, second review, at 057ceea
+
+I played the built page in Chromium, looking where the first review didn't. The code is unchanged since then, so its four bugs stand.
+
+- I tried a hidden tab, scrollbars, twelve window sizes with phones on their sides among them, double clicks on dialogs, and the hunches at each roll up to par in 32 yards.
+- These showed no fault: shortcuts under the help dialog, Enter pressed again and again on the drawing buttons, blocked storage, Back to a page that the browser had cached, and letting go outside the window. All 4,995 yards opened, each in under a tenth of a second. Some 4,800 random steps that mixed keys into mouse drags gave no panic, and the drawing matched the save at all 120 checks.
+
+Points are in inches, as above. Each case starts with nothing saved, in a window of 1400 × 900 unless it says otherwise.
+
+### Bugs, worst first
+
+**5. Switch tabs during the walk, and the dog barks until you come back.**
+
+- Input: at 3 Puppy Lane, with the sound on as it is at first, click (640, 330), (624, 144), (560, 15), (320, 15) and (264, 72) in Walk. Press Set off, and a second and a half later, while the dog is barking, switch to another tab.
+- Right: the barking stops, because the walk has either paused or ended. The whole walk takes about five seconds.
+- Seen: the walk pauses, but the hidden tab barks 100 times a minute at full volume. It had barked 698 times after seven minutes, and stopped only once I went back.
+
+**6. On a small laptop, a scrollbar moves the yard under a drag, though the page isn't scrolled.**
+
+This does the harm of bugs 2 and 3 with no scrolling, and the yard moves sideways. It needs scrollbars that take up room, and a window that's about as tall as the panel, so the heights may vary with the fonts.
+
+- Input: at 1280 × 600, open 3 Puppy Lane, and drag from (100, 550) to (400, 550). While that cart is rolling, press at (275, 450). After the count comes, drag straight down to (275, 550), and let go.
+- Right: the second roll is from (275, 0) to (275, 600), and is silent, as it is at 1280 × 900. "The cart runs along the line that the player drew."
+- Seen: the scrollbar goes, and the yard moves 7.5 pixels. The roll is from (325, 0) to (259, 600), gets one bark, and is spent. A roll is bent at 1366 × 625 too, at 3 Terrier Terrace.
+- Rings need no hurry. At 1280 × 600, open 1 Mastiff Hill, roll from (100, 100) to (400, 100), and wait. In Mark, drag from (300, 250) to (400, 250). The rope should be 100 inches, and is 111.
+
+**7. A hunch can settle on top of a mailbox, where no dog can be.**
+
+- Input: at 7 Mastiff Hill, roll from x = 100 to x = 400 along y = 50, 150, 250, 350 and 450, in that order and three seconds apart.
+- Right: every hunch is more than two feet clear of every mailbox. The README says that the hunches use that fact, and that they "show ways that the dogs could be staked".
+- Seen: a hunch has a dog at (435, 187) on 63 inches of rope, so the mailbox at (456, 144) is 15 inches inside its circle. It was still there after 20 seconds, in both of two runs.
+- At 12 Beagle Row, make those rolls and one along y = 550, and then roll down x = 60, 160 and so on to 660. Two of the 17 hunches that show then cover a mailbox, one by 50 inches. Most yards showed no such hunch once the hunches had settled.
+
+### For the owner to decide
+
+I saw each of these, and the README doesn't rule them out.
+
+- **A double click on a dialog's button falls through to the yard.** With bug 5's safe walk drawn, double click "Back to the yard" in the help. The walk gains a stop at (705, 600), and ends in a bite unless that's undone. A double click on "New yard" for Beagle Row begins a line, so the player's first click there spends a roll.
+- **A slow second click on "Draw the walk" sets off,** much as in bug 1, but on a desk. Ring the dog, draw that safe walk, go back to Mark, and click "Draw the walk" twice, 0.7 s apart.
+- **On a phone, pinching the yard to zoom spends a roll,** and doesn't zoom. A swipe that's meant to scroll spends one too. Seen at 390 × 844, in Roll.
+- **A small adjustment removes the corner.** On that safe walk, take hold of (640, 330) with Enter, press Shift+Right twice, and press Enter. The corner is gone, rather than four inches over. Dragging it ten feet away and back again also removes it.
+- **A rim that's on the sidewalk moves its ring, and doesn't stretch it.** In Mark, drag from (120, 300) to (280, 300), and then drag the rim from (−40, 300) to (20, 300). The stake moves 20 inches, and the rope stays at 160, though the panel says "stretch it by its rim".
