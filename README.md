@@ -17,10 +17,6 @@ There are five streets, with one to five dogs, and each has 999 yards. A yard's 
 
 It's written in Stet, whose pages are experimental. It has only been tried in Chromium.
 
-## Questions for the owner
-
-- Should Straighten ever skip a stop at a mailbox? The ticket's words would let it, when the mailbox is within a foot of the new leg. But adjusting never loses a mailbox, and the stops at them stay put. So it skips none of those, not even a second stop at the same mailbox.
-
 ## The rules that it keeps
 
 The proofs are about site/src/rules, and cover calls that return. Three things are only tested, for every rule below:
@@ -102,7 +98,7 @@ Nothing snaps or steps aside to a mailbox. A corner that's dropped exactly on a 
 
 **Straightening never adds or moves a stop, and the walk ends where it did. Every stop that it drops is within a foot of the leg that replaces it, and a walk that touched no ring still touches none.** It knows nothing of the dogs, so it can take a safe walk into a circle that has no ring.
 
-From the gate, the walk goes straight to the latest stop that it can, and on from there in the same way. It can skip stops only if each is a corner within a foot of the new leg's nearest point, and that leg touches none of the player's rings. Exactly a foot is within, and a ring's rim counts as touching. Where it can skip none, the leg stays as it is. One press of Straighten, in Adjust, goes along the walk once. It's saved, and is one step for Undo, unless it drops nothing.
+From the gate, the walk goes straight to the latest stop that it can, and on from there in the same way. It can skip stops only if each is a corner within a foot of the new leg's nearest point, and that leg touches none of the player's rings. So it never skips a stop at a mailbox, not even a second stop at the same one. Exactly a foot is within, and a ring's rim counts as touching. Where it can skip none, the leg stays as it is. One press of Straighten, in Adjust, goes along the walk once. It's saved, and is one step for Undo, unless it drops nothing.
 
 - Proved of any walk, rings and mailboxes (straightening.stet): the rules in bold, that each stop it goes to is the latest that it can, and that the rings and the stops at mailboxes stay as they were, in order.
 
