@@ -1,7 +1,7 @@
 // The moves that page tests make, and ways to read the picture back.
 import json
 import random
-import test_tabs { BrowserTab, css, open_tab, wait }
+import test_tabs { BrowserTab, css, open_blank_tab, open_tab, wait }
 import ./rules/cart
 import ./rules/logbook { Logbook }
 import ./rules/samples { place }
@@ -23,6 +23,16 @@ pub fn yard() -> Text { css("#yard") }
 // (264, 72).
 pub fn open_game(address: Str = "/", browser: Str = "tab") -> BrowserTab {
   tab = open_tab(address, browser: browser)
+  tab.set_frame_rate(5)
+  tab
+}
+
+// A window that's taller than it's wide is a phone's, whose touch screen makes the buttons larger.
+pub fn open_window(width: Int, height: Int, address: Str = "/") -> BrowserTab {
+  tab = open_blank_tab()
+  if width < height { tab.add_touch_screen() }
+  tab.resize(width, height)
+  tab.visit(address)
   tab.set_frame_rate(5)
   tab
 }
@@ -121,4 +131,9 @@ pub fn busiest_logbook() -> Text {
   visit.redraw(Sketch { rings: hidden.dogs, stops: hidden.safe_route[1..] })
   book.write(visit)
   json.encode(book)
+}
+
+pub fn scroll_to_bottom(tab: BrowserTab) {
+  tab.scroll_by(yard(), 0.0, 2000.0)
+  wait(1s)
 }

@@ -1,0 +1,49 @@
+// The yard stays where it is under a drag, though the panel beside it changes. Scrollbars take up
+// no room in these tests, so site/test/scrollbars.mjs tries those.
+import test_tabs { BoundingBox, BrowserTab, css, wait }
+import ./picture/frame
+import ./player { attributes, drag, ends, logged_barks, open_window, scroll_to_bottom, yard }
+
+with test_tabs
+
+// A test's steps follow the yard wherever it goes, but a finger doesn't. This slides one to the
+// place on the screen where that point was when the yard was at `picture`.
+fn slide_to(tab: BrowserTab, picture: BoundingBox, x: F64, y: F64) {
+  (now, scale) = (tab.bounding_box(yard()), F64(frame.width) / picture.width)
+  tab.finger_move(yard(), x + (picture.x - now.x) * scale, y + (picture.y - now.y) * scale)
+}
+
+test "on a scrolled page, a roll is the line that was drawn, though a count comes during the drag" {
+  set_time_limit(120s)
+  (width, height) = each((412, 915), (390, 844), (1280, 560))
+  tab = open_window(width, height)
+  scroll_to_bottom(tab)
+  drag(tab, (100.0, 550.0), (400.0, 550.0))
+
+  picture = tab.bounding_box(yard())
+  tab.finger_down(yard(), 100.0, 450.0)
+  expect logged_barks(tab).is_empty()
+  wait(1.2s)
+  slide_to(tab, picture, 400.0, 450.0)
+  tab.finger_up()
+  wait(1.2s)
+  expect logged_barks(tab) == ["0", "0"]
+  expect ends(tab, "#yard :nth-child(2 of .track)") == "0 450 720 450"
+}
+
+test "on a scrolled page, a ring moves by as much as the drag, though it comes to fit the lines" {
+  set_time_limit(120s)
+  tab = open_window(412, 915)
+  drag(tab, (100.0, 100.0), (400.0, 100.0))
+  wait(1.2s)
+  tab.click("Mark")
+  drag(tab, (430.0, 250.0), (550.0, 250.0))
+  scroll_to_bottom(tab)
+
+  picture = tab.bounding_box(yard())
+  tab.finger_down(yard(), 430.0, 250.0)
+  for y in [240.0, 230.0, 220.0, 215.0, 210.0] { slide_to(tab, picture, 430.0, y) }
+  tab.finger_up()
+  expect attributes(tab, ".ring", ["transform"]) == "translate(430 210)"
+  expect tab.is_visible("Every line fits.")
+}
