@@ -1,5 +1,6 @@
 // The yard stays where it is under a drag, though the panel beside it changes. Scrollbars take up
 // no room in these tests, so site/test/scrollbars.mjs tries those.
+import random
 import test_tabs { BoundingBox, BrowserTab, css, wait }
 import ./picture/frame
 import ./player { attributes, drag, ends, logged_barks, open_window, scroll_to_bottom, yard }
@@ -46,4 +47,38 @@ test "on a scrolled page, a ring moves by as much as the drag, though it comes t
   tab.finger_up()
   expect attributes(tab, ".ring", ["transform"]) == "translate(430 210)"
   expect tab.is_visible("Every line fits.")
+}
+
+test "the yard keeps its place and size from press to release, in any tool, window and scroll" {
+  set_time_limit(240s)
+  (width, height) = each((360, 800), (412, 915), (844, 390), (1280, 560))
+  tab = open_window(width, height, address: "/?street=beagle&house=6")
+  var rng = random.new(width), panel_changes = 0
+  for tool in ["Roll", "Mark", "Mark", "Walk", "Adjust", "Roll"] {
+    // This cart's count comes in the middle of the drag.
+    if tool == "Adjust" { tab.click("Walk") } else { tab.click("Roll") }
+    if tool != "Adjust" {
+      drag(tab, (100.0, F64(rng.between(400, 590))), (600.0, 500.0))
+    }
+
+    tab.click(tool)
+
+    tab.point_at(yard(), 360.0, 560.0)
+    tab.scroll_by(yard(), 0.0, if rng.chance(0.7) { 2000.0 } else { F64(rng.between(-200, 200)) })
+    wait(200ms)
+    tab.point_at(yard(), 360.0, 560.0)
+    (picture, panel) = (tab.bounding_box(yard()), tab.bounding_box(css("aside")))
+    tab.pointer_down()
+    for _ in 0..5 {
+      expect tab.bounding_box(yard()) == picture
+      tab.point_at(yard(), F64(rng.below(720)), F64(rng.between(500, 600)))
+      wait(250ms)
+    }
+
+    expect tab.bounding_box(yard()) == picture
+    if tab.bounding_box(css("aside")).height != panel.height { panel_changes += 1 }
+    tab.pointer_up()
+  }
+
+  expect panel_changes > 0
 }

@@ -80,4 +80,16 @@ await withChromium(async open => {
     await player.waitFor(".ring")
     assert.equal(await player.attributes(".ring .rim", "r"), "100")
   })
+
+  // The panel is made far too tall for the window and then far too short, which covers whatever a
+  // tool might put in it. In some of these windows, a scrollbar would change the yard's size too.
+  for (const [width, height] of [[1280, 600], [1920, 1080], [950, 800], [700, 500], [500, 900]]) {
+    await play("/", width, height, async player => {
+      await player.press([360, 300])
+      for (const size of ["300vh", "0"]) {
+        await player.read(`document.querySelector("aside").style = "overflow: hidden; height: ${size}"`)
+        assert.deepEqual(await player.box("#yard"), player.picture)
+      }
+    })
+  }
 })
