@@ -10,10 +10,10 @@ Faint *hunches* show ways that the dogs could be staked, and gather as your line
 
 There are five streets, with one to five dogs, and each has 999 yards. A yard's link always leads to the same dogs. "How to play" gives the stamps that you can earn, and the keys.
 
-    stet run --watch    # serves the page
-    stet test           # needs Node 22.15 or later, and Chromium
+    stet run --watch       # serves the page
+    stet test --scripts    # needs Node 22.15 or later, and Chromium
     stet prove
-    stet release        # writes the site to site/dist
+    stet release           # writes the site to site/dist
 
 It's written in Stet, whose pages are experimental. It has only been tried in Chromium.
 
@@ -35,6 +35,10 @@ REVIEWS.md has the bugs that are known in those parts.
 
 - Proved of any two points (cart.stet, crossing.stet): the cart starts and stops within half an inch of where their line crosses the fence. A line across the grass is refused only if the points are within two feet of each other, or both its ends round to one corner.
 - Proved: two points on or beyond one side give that whole side, just when they're more than two feet apart along it.
+
+**A drag does just what the player drew, whatever the window's size or scroll.** From press to release, the yard keeps its place and size on the screen, unless the player scrolls or resizes the window. So there's always room for a scrollbar, and a panel that shrinks on a scrolled page leaves a gap below it until you scroll up.
+
+- Only tested, in every tool and in a few sizes of window (scrolling.tests), and with scrollbars that take up room (site/test/scrollbars.mjs).
 
 **Until setting off, the player learns only the counts,** the address and the mailboxes. Nothing that the page shows, sounds or saves tells which dogs barked, or the allowance for Express, or whether the walk is within it.
 

@@ -18,6 +18,10 @@
 }
 
 html, body { background: var(--desk) }
+
+/* When the panel changes, no scrollbar pushes the yard aside, and the browser doesn't scroll. */
+html { scrollbar-gutter: stable; overflow-anchor: none }
+
 h2, h3 { font-family: var(--font-heading) }
 
 /* A count of barks has the same color on its line, on its badge and in the log. */

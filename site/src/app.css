@@ -5,7 +5,7 @@ main {
   display: grid;
   grid-template-columns: minmax(0, var(--board-width)) 22rem;
   gap: 0.75rem 1.25rem;
-  justify-content: center;
+  place-content: start center;
   align-items: start;
   padding: 0.9rem 1.25rem;
 }

@@ -15,6 +15,7 @@ import ./rules/logbook { Logbook }
 import ./rules/street { Address }
 import ./rules/visit { Visit }
 import ./saved
+import ./scrolling
 import ./speaker { Speaker, WebAudio }
 import ./streets { Streets }
 import ./travel
@@ -30,7 +31,7 @@ claim never uses Hidden.peek except [Visit.mailboxes, Visit.revealed, Visit.roll
 claim never uses Address.lay_out except [Visit.new]
 
 view Page() {
-  <main on.keydown={keys.press_on_page(event)}>
+  <main style.min-height="{scrolling.least_page_height}px" on.keydown={keys.press_on_page(event)}>
     <Masthead/>
     <Board/>
     <aside>

@@ -96,8 +96,7 @@ view Marking() {
   }
 }
 
-// Only the length follows a drag. A line of advice that came and went could scroll a phone's page,
-// and move the yard under the finger.
+// Only the length follows a drag. The advice changes when it's let go.
 view Walking() {
   live sketch = game.current.sketch
   live left = game.current.mailboxes_left()
