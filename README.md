@@ -38,7 +38,7 @@ REVIEWS.md has the bugs that are known in those parts.
 
 **A drag does just what the player drew, whatever the window's size or scroll.** From press to release, the yard keeps its place and size on the screen, unless the player scrolls or resizes the window. So there's always room for a scrollbar, and a panel that shrinks on a scrolled page leaves a gap below it until you scroll up.
 
-- Only tested, in every tool and in a few sizes of window (scrolling.tests), and with scrollbars that take up room (site/test/scrollbars.mjs).
+- Only tested, in every tool and in a few sizes of window (scrolling.tests), and with scrollbars that take up room (test/scrollbars.mjs).
 
 **Until setting off, the player learns only the counts,** the address and the mailboxes. Nothing that the page shows, sounds or saves tells which dogs barked, or the allowance for Express, or whether the walk is within it.
 

@@ -1,5 +1,5 @@
 // The yard stays where it is under a drag, though the panel beside it changes. Scrollbars take up
-// no room in these tests, so site/test/scrollbars.mjs tries those.
+// no room in these tests, so test/scrollbars.mjs tries those.
 import random
 import test_tabs { BoundingBox, BrowserTab, css, wait }
 import ./picture/frame
