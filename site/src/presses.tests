@@ -1,6 +1,9 @@
 // A second press in the same spot never sets off, whatever the first has put there.
-import test_tabs { BrowserTab, css, wait }
-import ./player { click_each, drag, finish, open_window, walk }
+import random
+import test_tabs { BoundingBox, BrowserTab, css, wait }
+import ./player {
+  click_at, click_each, drag, finish, open_window, roll_across, scroll_to_bottom, walk,
+}
 
 with test_tabs
 
@@ -16,11 +19,12 @@ fn with_ring_and_walk(width: Int, height: Int) -> BrowserTab {
   tab
 }
 
+fn middle(box: BoundingBox) -> (F64, F64) { (box.x + box.width / 2.0, box.y + box.height / 2.0) }
+
 // Scrolls to the target if need be, and returns the place of its middle in the window.
-fn middle_of(tab: BrowserTab, target: Str) -> (F64, F64) {
+fn find_middle(tab: BrowserTab, target: Str) -> (F64, F64) {
   tab.hover(target)
-  box = tab.bounding_box(target)
-  (box.x + box.width / 2.0, box.y + box.height / 2.0)
+  middle(tab.bounding_box(target))
 }
 
 // Presses whatever is at this place in the window.
@@ -43,7 +47,7 @@ test "two taps on Undo take back two stray stops, and one press then sets off" {
   (width, height) = each((390, 844), (360, 800), (412, 915))
   tab = with_ring_and_walk(width, height)
   click_each(tab, [(200, 200), (430, 200)])
-  spot = middle_of(tab, "Undo")
+  spot = find_middle(tab, "Undo")
   press_at(tab, spot, true)
   wait(700ms)
   press_at(tab, spot, true)
@@ -57,10 +61,75 @@ test "a slow second click on the way to the Walk tool doesn't set off" {
   set_time_limit(120s)
   tab = with_ring_and_walk(1400, 900)
   tab.click("Mark")
-  spot = middle_of(tab, "Draw the walk")
+  spot = find_middle(tab, "Draw the walk")
   press_at(tab, spot, false)
   wait(700ms)
   press_at(tab, spot, false)
   expect not has_set_off(tab) and walk(tab) == safe_stops
   expect tab.is_enabled("Set off")
+}
+
+// Each button is pressed as near as can be to where Set off shows in the Walk tool.
+test "no button sets off when it's pressed twice within two seconds" {
+  set_time_limit(240s)
+  (width, height) = each((390, 844), (1400, 900))
+  screen = each("Mark", "Adjust", "How to play", "Streets")
+  tab = with_ring_and_walk(width, height)
+  tab.click("Roll")
+  roll_across(tab, 200.0)
+  (address, saved) = (tab.address(), tab.stored(:local, "logbook"))
+  within = if screen is "Mark" | "Adjust" { "aside" } else { "dialog" }
+  buttons = css("{within} :is(button, summary, [role=option]):not(.onward.primary)")
+
+  var pressed = 0
+  loop {
+    // This stop leaves Undo something to do, and puts a warning in the panel.
+    tab.store(:local, "logbook", saved)
+    tab.visit(address)
+    tab.click("Walk")
+    click_at(tab, 430.0, 200.0)
+    if within == "aside" { scroll_to_bottom(tab) }
+    danger = middle(tab.bounding_box("Set off"))
+    tab.click(screen)
+    if within == "aside" { scroll_to_bottom(tab) }
+
+    box = tab.bounding_boxes(buttons).get(pressed) else break
+    spot = (
+      danger.0.clamp(box.x + 4.0, box.x + box.width - 4.0),
+      danger.1.clamp(box.y + 4.0, box.y + box.height - 4.0),
+    )
+
+    press_at(tab, spot, width < height)
+    wait(1.99s)
+    press_at(tab, spot, width < height)
+    expect not has_set_off(tab)
+    pressed += 1
+  }
+
+  expect pressed >= 2
+}
+
+test "Undo and Redo stay where they are, whatever they take back or bring back" {
+  set_time_limit(240s)
+  (width, height) = each((320, 700), (390, 844), (1280, 560))
+  tab = open_window(width, height, address: "/?street=beagle&house=6")
+  roll_across(tab, 400.0)
+  var rng = random.new(width)
+  for tool in ["Mark", "Walk", "Mark", "Walk"] {
+    tab.click(tool)
+    for _ in 0..2 { click_at(tab, F64(rng.below(720)), F64(rng.below(600))) }
+  }
+
+  for tool in ["Mark", "Walk", "Adjust"] {
+    tab.click(tool)
+    for button in ["Undo", "Redo"] {
+      scroll_to_bottom(tab)
+      spot = find_middle(tab, button)
+      box = tab.bounding_box(button)
+      while tab.is_enabled(button) {
+        press_at(tab, spot, width < height)
+        expect tab.bounding_box(button) == box
+      }
+    }
+  }
 }
