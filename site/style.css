@@ -20,7 +20,7 @@
 html, body { background: var(--desk) }
 
 /* When the panel changes, no scrollbar pushes the yard aside, and the browser doesn't scroll. */
-html { scrollbar-gutter: stable; overflow-anchor: none }
+html { overflow-y: scroll; overflow-anchor: none }
 
 h2, h3 { font-family: var(--font-heading) }
 
