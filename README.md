@@ -19,7 +19,7 @@ It's written in Stet, whose pages are experimental. It has only been tried in Ch
 
 ## The rules that it keeps
 
-The proofs are about site/src/rules, and cover calls that return. Three things are only tested, for every rule below:
+Nearly all the proofs are about site/src/rules, and they cover calls that return. Three things are only tested, for every rule below:
 
 - What the page draws, says and sounds. Page tests hear the tones that go to the speaker, but not what the browser makes of them.
 - That the page hands the rules just what the player did, by mouse, finger or keys. That includes its buttons, Undo, Escape and turning pixels into inches.
@@ -69,6 +69,11 @@ REVIEWS.md has the bugs that are known in those parts.
 - Proved: a visit is resumed just as it was saved, if it has no more rings than dogs. Saving leaves other yards alone, except for pushing out the oldest of 50 (logbook.stet).
 - Only tested: that the page never draws too many rings, and that a tab catches up with the others before it saves. The compiler checks that every save goes through the function that does so (app.stet).
 - Moves can still be lost. If two tabs move within a few milliseconds, one move may go, and a browser that's killed can lose its last minute. A tab that can't save doesn't catch up either. Reloading it loses its unsaved moves, so those rolls and that walk can be tried again.
+
+**Pressing twice on any button but Set off never sets off.** Set off ignores a press that begins within two seconds of the end of one on another button, and within 24 pixels of it, unless there was a press elsewhere between them. A count in the log is such a button, and so is any part of a dialog or its backdrop. Every other press sets off at once, and so does a key. Undo and Redo stay where they are, whatever they take back or bring back.
+
+- Proved: the page never sets off without first asking whether this is a second press, and being told that it isn't (app.stet).
+- Only tested: that the answer is right, for each button in Mark, Adjust and the dialogs, on a phone and on a desk. So is where Undo and Redo are (presses.tests).
 
 **The carrier is caught if, and only if, the walk touches a dog's circle.**
 

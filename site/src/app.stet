@@ -9,6 +9,7 @@ import ./keys
 import ./panel/log { Log }
 import ./panel/report { Report }
 import ./panel/tools { Tools }
+import ./presses
 import ./rules/geometry { foot }
 import ./rules/hidden { Hidden }
 import ./rules/logbook { Logbook }
@@ -30,8 +31,15 @@ claim never uses Logbook.write except [game.play]
 claim never uses Hidden.peek except [Visit.mailboxes, Visit.revealed, Visit.roll, Visit.stamps]
 claim never uses Address.lay_out except [Visit.new]
 
+// Nothing spends the one try on the second of two presses.
+claim before game.set_off() { last presses.is_second returned false }
+
 view Page() {
-  <main style.min-height="{scrolling.least_page_height}px" on.keydown={keys.press_on_page(event)}>
+  <main
+    style.min-height="{scrolling.least_page_height}px"
+    on.keydown={keys.press_on_page(event)}
+    on.mount={presses.listen()}
+  >
     <Masthead/>
     <Board/>
     <aside>

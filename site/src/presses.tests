@@ -29,12 +29,13 @@ fn find_middle(tab: BrowserTab, target: Str) -> (F64, F64) {
 
 // Presses whatever is at this place in the window.
 fn press_at(tab: BrowserTab, spot: (F64, F64), by_finger: Bool) {
-  root = tab.bounding_box(css("html"))
+  root = css(if tab.count(css("dialog")) > 0 { "dialog" } else { "html" })
+  corner = tab.bounding_box(root)
   if by_finger {
-    tab.finger_down(css("html"), spot.0 - root.x, spot.1 - root.y)
+    tab.finger_down(root, spot.0 - corner.x, spot.1 - corner.y)
     tab.finger_up()
   } else {
-    tab.point_at(css("html"), spot.0 - root.x, spot.1 - root.y)
+    tab.point_at(root, spot.0 - corner.x, spot.1 - corner.y)
     tab.pointer_down()
     tab.pointer_up()
   }
@@ -69,6 +70,48 @@ test "a slow second click on the way to the Walk tool doesn't set off" {
   expect tab.is_enabled("Set off")
 }
 
+test "one press sets off if it's later, elsewhere, by a key or after another press" {
+  set_time_limit(120s)
+  tab = with_ring_and_walk(1400, 900)
+  tab.click("Mark")
+  spot = find_middle(tab, "Draw the walk")
+  press_at(tab, spot, false)
+
+  // Neither a shaky hand nor a third press gets through, and they don't prolong the wait.
+  for shake in [0.0, 20.0] {
+    wait(700ms)
+    press_at(tab, (spot.0 + shake, spot.1), false)
+  }
+
+  expect not has_set_off(tab)
+  match each("later", "elsewhere", "key", "another") {
+    "later" => {
+      wait(601ms)
+      press_at(tab, spot, false)
+    }
+    "elsewhere" => press_at(tab, (spot.0 - 30.0, spot.1), false)
+    "key" => tab.press_in("Set off", "enter")
+    else => {
+      click_at(tab, 200.0, 100.0)
+      press_at(tab, spot, false)
+    }
+  }
+
+  expect has_set_off(tab)
+}
+
+test "a second press that begins within two seconds doesn't set off, however long it's held" {
+  set_time_limit(120s)
+  tab = with_ring_and_walk(1400, 900)
+  tab.click("Mark")
+  tab.click("Draw the walk")
+  wait(1.5s)
+  tab.pointer_down()
+  wait(1s)
+  tab.pointer_up()
+  expect tab.is_focused("Set off") and not has_set_off(tab)
+}
+
 // Each button is pressed as near as can be to where Set off shows in the Walk tool.
 test "no button sets off when it's pressed twice within two seconds" {
   set_time_limit(240s)
@@ -79,7 +122,7 @@ test "no button sets off when it's pressed twice within two seconds" {
   roll_across(tab, 200.0)
   (address, saved) = (tab.address(), tab.stored(:local, "logbook"))
   within = if screen is "Mark" | "Adjust" { "aside" } else { "dialog" }
-  buttons = css("{within} :is(button, summary, [role=option]):not(.onward.primary)")
+  buttons = css("{within} :is(button, summary, [role=option]):not(#set-off)")
 
   var pressed = 0
   loop {
@@ -91,7 +134,8 @@ test "no button sets off when it's pressed twice within two seconds" {
     if within == "aside" { scroll_to_bottom(tab) }
     danger = middle(tab.bounding_box("Set off"))
     tab.click(screen)
-    if within == "aside" { scroll_to_bottom(tab) }
+    tab.scroll_by(css(within), 0.0, 2000.0)
+    wait(1s)
 
     box = tab.bounding_boxes(buttons).get(pressed) else break
     spot = (

@@ -4,6 +4,7 @@ import widgets/tabs
 import ../game
 import ../hand { Tool, WalkMode }
 import ../hunches { HunchSwitch }
+import ../presses
 import ../wording { feet_and_inches, ring_letter }
 import ./stamps { Stamps }
 
@@ -62,6 +63,7 @@ view Marking() {
     <b>"Drag from a stake to the end of its rope."</b>
     " Then move the ring by its middle, or stretch it by its rim."
   </p>
+  <div class="row"><UndoAndRedo/></div>
   if not hand.draft.rings.is_empty() {
     <ul class="rings" tabindex="-1">
       // A removal replaces every row, so that a second press can't remove the next ring too.
@@ -90,7 +92,6 @@ view Marking() {
       }
     }
   }
-  <div class="row"><UndoAndRedo/></div>
   if game.current.sketch.rings.size == game.current.address.street.dogs {
     <Next tool={:walk} label="Draw the walk"/>
   }
@@ -104,6 +105,7 @@ view Walking() {
 
   // On a phone, this button may be a long way below the yard.
   fn set_off() {
+    if presses.is_second() { return }
     game.set_off()
     Window.scroll_into_view("yard")
   }
@@ -117,6 +119,17 @@ view Walking() {
       }
     </div>
     <p class="length">"Length " <b>{feet_and_inches(hand.draft.length())}</b></p>
+  </div>
+  <div class="row">
+    <UndoAndRedo/>
+    <button class="small" disabled={@sketch.stops.is_empty()} on.click={game.clear_walk()}>
+      <Icon name={icons.eraser}/>"Clear"
+    </button>
+    if hand.is_adjusting {
+      <button class="small" disabled={@sketch.stops.is_empty()} on.click={game.straighten_walk()}>
+        <Icon name={icons.ruler}/>"Straighten"
+      </button>
+    }
   </div>
   if not hand.is_adjusting {
     <p>
@@ -139,27 +152,17 @@ view Walking() {
   if @sketch.legs().any(leg => @sketch.crosses_a_ring(leg)) {
     <p class="danger">"The red stretch goes through one of your rings."</p>
   }
-  <div class="row">
-    <UndoAndRedo/>
-    <button class="small" disabled={@sketch.stops.is_empty()} on.click={game.clear_walk()}>
-      <Icon name={icons.eraser}/>"Clear"
-    </button>
-    if hand.is_adjusting {
-      <button class="small" disabled={@sketch.stops.is_empty()} on.click={game.straighten_walk()}>
-        <Icon name={icons.ruler}/>"Straighten"
-      </button>
-    }
-  </div>
   if @unmarked > 0 {
     <p class="muted">
       "{@unmarked.with_noun("dog has", "dogs have")} no ring yet. Locating them all earns a stamp."
     </p>
   }
-  <button class="onward primary" disabled={@left > 0} on.click={set_off()}>
+  <button id="set-off" class="onward primary" disabled={@left > 0} on.click={set_off()}>
     <Icon name={icons.footprints}/>"Set off"
   </button>
 }
 
+// Put these above whatever they can change, so that they stay under the finger.
 view UndoAndRedo() {
   <button class="small" disabled={not game.history.can_undo()} on.click={game.undo_drawing()}>
     <Icon name={icons.undo_2}/>"Undo"
