@@ -99,6 +99,9 @@ pub fn shown_length(tab: BrowserTab) -> Text { tab.texts(css(".length b")).join(
 // The report's length and allowance.
 pub fn reported_lengths(tab: BrowserTab) -> List<Text> { tab.texts(css(".lengths dd")) }
 
+// The clicks of a walk that's safe in the first yard.
+pub const safe_walk: List<(Int, Int)> = [(640, 330), (624, 144), (560, 15), (320, 15), (264, 72)]
+
 pub fn draw_safe_walk(tab: BrowserTab) {
   tab.click("Walk")
   start_drag(tab, (640.0, 330.0), (624.0, 144.0))

@@ -2,12 +2,11 @@
 import random
 import test_tabs { BoundingBox, BrowserTab, css, wait }
 import ./player {
-  click_at, click_each, drag, finish, open_window, roll_across, scroll_to_bottom, walk,
+  click_at, click_each, drag, finish, open_window, roll_across, safe_walk, scroll_to_bottom, walk,
 }
 
 with test_tabs
 
-const safe_walk: List<(Int, Int)> = [(640, 330), (624, 144), (560, 15), (320, 15), (264, 72)]
 const safe_stops = "360,576 640,330 624,144 560,15 320,15 264,72"
 
 fn with_ring_and_walk(width: Int, height: Int) -> BrowserTab {
