@@ -1,6 +1,7 @@
 // A second finger calls off the drag, and a pinch changes nothing in the game.
+import random { Rng }
 import test_tabs { BrowserTab, css, wait }
-import ./player { click_each, ends, open_window, safe_walk, walk, yard }
+import ./player { click_at, click_each, ends, open_window, safe_walk, walk, yard }
 
 with test_tabs
 
@@ -43,4 +44,62 @@ test "a pinch leaves no ring and no stop, and moves no corner" {
   tab.click("Adjust")
   pinch(tab, 640.0, 330.0, first_to_lift)
   expect walk(tab) == "360,576 640,330 624,144 560,15 320,15 264,72"
+}
+
+// The first finger takes the safe walk's first corner, and may drag it. Then up to three land,
+// slide and lift in any order, until they're all up. The third is just off the yard, on its scale.
+fn fumble(tab: BrowserTab, edit rng: Rng, check: fn()) {
+  tab.finger_down(yard(), 640.0, 330.0)
+  if rng.chance(0.5) { tab.finger_move(yard(), 500.0, 450.0) }
+  var down: List<Int> = [1], finger = rng.between(2, 3)
+  for _ in 0..6 {
+    (x, y) = (F64(rng.below(720)), F64(rng.below(600)))
+    if not down.has(finger) {
+      tab.finger_down(
+        if finger == 3 { css(".scale") } else { yard() },
+        x / 3.0,
+        y / 30.0,
+        finger: finger,
+      )
+      down.push(finger)
+    } else if down.size > 1 and rng.chance(0.6) {
+      tab.finger_up(finger: finger)
+      down.retain(other => other != finger)
+    } else if finger != 3 {
+      tab.finger_move(yard(), x, y, finger: finger)
+    }
+
+    check()
+    finger = rng.between(1, 3)
+  }
+
+  rng.shuffle(edit down)
+  for last in down { tab.finger_up(finger: last) }
+}
+
+fn drawing(tab: BrowserTab) -> (Text?, Int) {
+  (walk(tab), tab.count(css(".ring, .pivot, .aim, .wake, .track")))
+}
+
+test "no gesture of several fingers draws or saves anything, and one finger then works again" {
+  set_time_limit(240s)
+  (seed, tool) = each((1, "Roll"), (2, "Mark"), (3, "Draw"), (4, "Adjust"))
+  tab = open_window(390, 844)
+  tab.click("Walk")
+  click_each(tab, safe_walk)
+  tab.click(tool)
+  (drawn, saved) = (drawing(tab), tab.stored(:local, "logbook"))
+
+  var rng = random.new(seed)
+  for _ in 0..5 {
+    // Escape forgets the first click of a line, and so does a second finger.
+    if tool == "Roll" and rng.chance(0.5) { click_at(tab, 50.0, 50.0) }
+    fumble(tab, edit rng, () => { expect drawing(tab) == drawn })
+    expect drawing(tab) == drawn and tab.stored(:local, "logbook") == saved
+  }
+
+  tab.finger_down(yard(), 640.0, 330.0)
+  tab.finger_move(yard(), 500.0, 450.0)
+  tab.finger_up()
+  expect tab.stored(:local, "logbook") != saved
 }
