@@ -40,6 +40,10 @@ REVIEWS.md has the bugs that are known in those parts.
 
 - Only tested, in every tool and in a few sizes of window (scrolling.tests), and with scrollbars that take up room (test/scrollbars.mjs).
 
+**A pinch changes nothing in the game.** A second finger calls off the drag, as Escape does, even if one of the two has missed the yard. No finger then rolls or draws until they've all lifted. The yard doesn't zoom.
+
+- Only tested, in every tool, with up to three fingers that land and lift in any order (pinching.tests).
+
 **Until setting off, the player learns only the counts,** the address and the mailboxes. Nothing that the page shows, sounds or saves tells which dogs barked, or the allowance for Express, or whether the walk is within it.
 
 - Proved: until then, a visit keeps its yard to itself and has no stamps. What it tells the page depends on the dogs only through the counts and the mailboxes (visit.stet).

@@ -1,4 +1,5 @@
 // The picture of the yard, on which the game is played.
+import browser
 import ./finale { Finale }
 import ./game
 import ./hand
@@ -15,8 +16,11 @@ import ./picture/tracks { Aim, RollingCart, Shout, Tracks }
 import ./rules/geometry { Place }
 import ./rules/yard { gate }
 
-// Only the first finger that's down draws.
+// Only the first pointer that's down draws.
 var held_pointer: Int? = none
+
+// After a second finger has landed, no finger draws until one lands alone.
+var is_pinching = false
 
 fn place_under(event: PointerEvent) -> Place {
   scale = F64(frame.width) / event.width
@@ -27,13 +31,30 @@ fn inches_past_fence(pixels: F64, scale: F64) -> Int {
   (pixels * scale - F64(frame.sidewalk)).round().to_int() else panic("the board has a width")
 }
 
+// The window hears a finger before the yard does, and also one that has just missed the yard. A
+// finger is primary only if no other was down when it landed.
+fn watch_for_pinches() {
+  window.on_pointerdown(
+    event => {
+      @is_pinching = event.pointer_type == "touch" and not event.is_primary
+      if @is_pinching {
+        @held_pointer = none
+        hand.cancel()
+      }
+    },
+    capture: true,
+  )
+}
+
 fn press(event: PointerEvent) {
-  if event.button != 0 or is_second_pointer(event) { return }
+  if event.button != 0 or not may_draw(event) { return }
   @held_pointer = event.id
   hand.press(place_under(event))
 }
 
-fn is_second_pointer(event: PointerEvent) -> Bool { (@held_pointer else event.id) != event.id }
+fn may_draw(event: PointerEvent) -> Bool {
+  (@held_pointer else event.id) == event.id and not (event.touch and @is_pinching)
+}
 
 fn lift(event: PointerEvent, is_interrupted: Bool = false) {
   if @held_pointer != event.id { return }
@@ -53,10 +74,11 @@ pub view Board() {
       role="application"
       aria-label="The yard. The arrow keys move a cursor, and Enter uses the tool."
       tabindex="0"
+      on.mount={watch_for_pinches()}
       on.keydown={keys.press_on_yard(event)}
       on.blur={hand.cancel()}
       on.pointerdown={press(event)}
-      on.pointermove={if not is_second_pointer(event) { hand.move(place_under(event)) }}
+      on.pointermove={if may_draw(event) { hand.move(place_under(event)) }}
       on.pointerup={lift(event)}
       on.pointercancel={lift(event, is_interrupted: true)}
     >

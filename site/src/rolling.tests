@@ -66,7 +66,7 @@ test "Escape or an interrupted touch costs no roll" {
   expect logged_barks(tab).is_empty() and tab.count(css(".aim")) == 0
 }
 
-test "a second finger doesn't disturb the first" {
+test "a second finger calls off the first one's drag" {
   tab = open_game()
   tab.finger_down(yard(), 100.0, 200.0)
   tab.finger_move(yard(), 300.0, 200.0)
@@ -75,7 +75,7 @@ test "a second finger doesn't disturb the first" {
   tab.finger_up(finger: 2)
   tab.finger_up()
   wait(2s)
-  expect ends(tab, ".track") == "0 200 720 200"
+  expect tab.is_visible("0 of 15 rolls") and tab.count(css(".track")) == 0
 }
 
 test "a cart that's worn out rolls no more" {
