@@ -1,5 +1,5 @@
-import test_tabs
-import ./player { Ear, open_game, roll_across }
+import test_tabs { becomes_true, wait }
+import ./player { Ear, click_each, drag, open_game, roll_across, safe_walk }
 
 with test_tabs, Speaker = Ear {}
 
@@ -13,4 +13,34 @@ test "a roll rumbles, and then barks once for each dog, unless the sound is off"
   tab.click("Turn sound off")
   roll_across(tab, 200.0)
   expect Speaker.tones.size == 4
+}
+
+test "a dog stops barking while the tab is hidden, and then the walk goes on" {
+  set_time_limit(120s)
+  tab = open_game()
+  tab.click("Walk")
+  click_each(tab, safe_walk)
+  tab.click("Set off")
+  expect becomes_true(3s, () => Speaker.tones.any(tone => tone.from == 330.0))
+
+  tab.hide()
+  Speaker.tones.clear()
+  wait(30s)
+  expect Speaker.tones.is_empty()
+
+  tab.show()
+  expect becomes_true(10s, () => tab.is_visible("The mail got through!"))
+  expect Speaker.tones.any(tone => tone.from == 330.0)
+}
+
+test "the second dog barks just after the first, unless the tab is hidden between them" {
+  is_hidden = each(false, true)
+  tab = open_game("/?street=beagle&house=6")
+  drag(tab, (290.0, 100.0), (290.0, 300.0))
+  expect becomes_true(2s, () => Speaker.tones.size > 1)
+  if is_hidden { tab.hide() }
+  wait(200ms)
+  expect Speaker.tones.map(tone => tone.from) == [70.0, 330.0, 198.0]
+  wait(50ms)
+  expect Speaker.tones[3..].map(tone => tone.from) == if is_hidden { [] } else { [470.0, 282.0] }
 }
