@@ -19,7 +19,7 @@ It's written in Stet, whose pages are experimental. It has only been tried in Ch
 
 ## The rules that it keeps
 
-Nearly all the proofs are about site/src/rules, and they cover calls that return. Three things are only tested, for every rule below:
+The proofs are about site/src/rules, and cover calls that return. Three things are only tested, for every rule below:
 
 - What the page draws, says and sounds. Page tests hear the tones that go to the speaker, but not what the browser makes of them.
 - That the page hands the rules just what the player did, by mouse, finger or keys. That includes its buttons, Undo, Escape and turning pixels into inches.
@@ -76,7 +76,7 @@ REVIEWS.md has the bugs that are known in those parts.
 
 **Pressing twice on any button but Set off never sets off.** Set off ignores a press that begins within two seconds of the end of one on another button, and within 24 pixels of it, unless there was a press elsewhere between them. A count in the log is such a button, and so is any part of a dialog or its backdrop. Every other press sets off at once, and so does a key. Undo and Redo stay where they are, whatever they take back or bring back.
 
-- Proved: the page never sets off without first asking whether this is a second press, and being told that it isn't (app.stet).
+- Checked by the compiler: the page can't set off without asking whether this is a second press, and being told that it isn't (presses.stet).
 - Only tested: that the answer is right, for each button in Mark, Adjust and the dialogs, on a phone and on a desk. So is where Undo and Redo are (presses.tests).
 
 **The carrier is caught if, and only if, the walk touches a dog's circle.**

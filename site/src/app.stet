@@ -31,9 +31,6 @@ claim never uses Logbook.write except [game.play]
 claim never uses Hidden.peek except [Visit.mailboxes, Visit.revealed, Visit.roll, Visit.stamps]
 claim never uses Address.lay_out except [Visit.new]
 
-// Nothing spends the one try on the second of two presses.
-claim before game.set_off() { last presses.is_second returned false }
-
 view Page() {
   <main
     style.min-height="{scrolling.least_page_height}px"

@@ -34,16 +34,13 @@ fn inches_past_fence(pixels: F64, scale: F64) -> Int {
 // The window hears a finger before the yard does, and also one that has just missed the yard. A
 // finger is primary only if no other was down when it landed.
 fn watch_for_pinches() {
-  window.on_pointerdown(
-    event => {
-      @is_pinching = event.pointer_type == "touch" and not event.is_primary
-      if @is_pinching {
-        @held_pointer = none
-        hand.cancel()
-      }
-    },
-    capture: true,
-  )
+  window.on_pointerdown(event => {
+    @is_pinching = event.pointer_type == "touch" and not event.is_primary
+    if @is_pinching {
+      @held_pointer = none
+      hand.cancel()
+    }
+  }, capture: true)
 }
 
 fn press(event: PointerEvent) {

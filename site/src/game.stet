@@ -1,6 +1,7 @@
 // The visit that's being played, and the moves that change it.
 import extra/undo
 import ./picture/journey { Journey }
+import ./presses { Deliberate }
 import ./rules/geometry { Line }
 import ./rules/sketch { Sketch }
 import ./rules/straightening { straightened }
@@ -117,7 +118,7 @@ pub fn redo_drawing() {
   keep(sketch)
 }
 
-pub fn set_off() {
+pub fn set_off(_press: Deliberate) {
   if play(visit => visit.set_off()) and @current.has_set_off { play_finale() }
 }
 

@@ -20,19 +20,22 @@ var pressed_at: Spot? = none
 // The last press on one of the other buttons, until there's one that's later or elsewhere.
 var first: Press? = none
 
-// Whether the click that's being handled is the second of two presses.
-pub fn is_second() -> Bool { @first is not none }
+// Setting off takes one of these, so nothing can do it without asking.
+pub check Deliberate {}
+
+// This is none if the click that's being handled is the second of two presses.
+pub fn deliberate() -> Deliberate? {
+  if @first is none { Deliberate {} } else { none }
+}
 
 // The window hears each press before its button does, even in a dialog.
 pub fn listen() {
-  window.on_pointerdown(
-    event => begin(Spot { x: event.client_x, y: event.client_y }),
-    capture: true,
-  )
+  window.on_pointerdown(event => begin(event), capture: true)
   window.on_click(click => end(click), capture: true)
 }
 
-fn begin(spot: Spot) {
+fn begin(event: MouseEvent) {
+  spot = Spot { x: event.client_x, y: event.client_y }
   @pressed_at = spot
   if @first is some(first) and not first.is_repeated_at(spot, Clock.monotonic()) { @first = none }
 }

@@ -105,8 +105,7 @@ view Walking() {
 
   // On a phone, this button may be a long way below the yard.
   fn set_off() {
-    if presses.is_second() { return }
-    game.set_off()
+    game.set_off(presses.deliberate() else return)
     Window.scroll_into_view("yard")
   }
 
