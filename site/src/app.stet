@@ -17,6 +17,7 @@ import ./rules/street { Address }
 import ./rules/visit { Visit }
 import ./saved
 import ./scrolling
+import ./sound
 import ./speaker { Speaker, WebAudio }
 import ./streets { Streets }
 import ./travel
@@ -30,6 +31,9 @@ claim never uses Logbook.write except [game.play]
 // that's added to this list belongs in `visit.only_the_counts_tell` too.
 claim never uses Hidden.peek except [Visit.mailboxes, Visit.revealed, Visit.roll, Visit.stamps]
 claim never uses Address.lay_out except [Visit.new]
+
+// Every sound goes through the function that keeps a hidden tab silent.
+claim never uses Speaker.play except [sound.play]
 
 view Page() {
   <main

@@ -28,5 +28,8 @@ pub fn chime() {
 }
 
 fn play(tone: Tone) {
+  // A hidden tab starts no sound.
+  claim before Speaker.play(played) { last Window.is_visible returned true and played.delay == 0.0 }
+
   if saved.settings.has_sound { Speaker.play(tone) }
 }
