@@ -19,7 +19,7 @@ It's written in Stet, whose pages are experimental. It has only been tried in Ch
 
 ## The rules that it keeps
 
-The proofs are about site/src/rules, and cover calls that return. Three things are only tested, for every rule below:
+All but one of the proofs are about site/src/rules, and they cover calls that return. Three things are only tested, for every rule below:
 
 - What the page draws, says and sounds. Page tests hear the tones that go to the speaker, but not what the browser makes of them.
 - That the page hands the rules just what the player did, by mouse, finger or keys. That includes its buttons, Undo, Escape and turning pixels into inches.
@@ -114,6 +114,11 @@ Nothing snaps or steps aside to a mailbox. A corner that's dropped exactly on a 
 From the gate, the walk goes straight to the latest stop that it can, and on from there in the same way. It can skip stops only if each is a corner within a foot of the new leg's nearest point, and that leg touches none of the player's rings. So it never skips a stop at a mailbox, not even a second stop at the same one. Exactly a foot is within, and a ring's rim counts as touching. Where it can skip none, the leg stays as it is. One press of Straighten, in Adjust, goes along the walk once. It's saved, and is one step for Undo, unless it drops nothing.
 
 - Proved of any walk, rings and mailboxes (straightening.stet): the rules in bold, that each stop it goes to is the latest that it can, and that the rings and the stops at mailboxes stay as they were, in order.
+
+**A hidden tab starts no new sound.** The walk waits for you to come back, and then goes on to the same report.
+
+- Proved: a tone goes to the speaker only if the browser has just said that the tab shows (sound.stet). The compiler checks that there's no other way to the speaker (app.stet).
+- Only tested: that the walk goes on (sound.tests).
 
 **Only tested,** besides:
 

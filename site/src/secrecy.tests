@@ -41,7 +41,7 @@ fn list_elements(tab: BrowserTab, path: Str, names: [Text], reads_grass: Bool) -
   lines
 }
 
-type Sign = shown(Text) | sounded(Tone)
+type Sign = shown(Text) | sounded(Tone) | tones_so_far(Size)
 
 // All that's on the page, in the logbook or has been heard, apart from the house's number. The
 // grass is slow to read, and styles need Chromium, so those have to be asked for.
@@ -203,7 +203,13 @@ fn roll_and_look(house: HouseNumber, street: Street, lines: [Line]) -> List<Sign
   var seen = List<Sign>()
   for rolled in lines {
     drag(tab, (F64(rolled.from.x), F64(rolled.from.y)), (F64(rolled.to.x), F64(rolled.to.y)))
-    wait(1.2s)
+
+    // This hears when the barks come, too.
+    for _ in 0..28 {
+      wait(50ms)
+      seen.push(:tones_so_far(Speaker.tones.size))
+    }
+
     expect tab.has_text(css(".shout"), "Woof!")
     seen += whole_page(tab, house, reads_styles: true)
   }

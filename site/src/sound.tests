@@ -37,7 +37,7 @@ test "the second dog barks just after the first, unless the tab is hidden betwee
   is_hidden = each(false, true)
   tab = open_game("/?street=beagle&house=6")
   drag(tab, (290.0, 100.0), (290.0, 300.0))
-  expect becomes_true(2s, () => Speaker.tones.size > 1)
+  while Speaker.tones.size == 1 { wait(20ms) }
   if is_hidden { tab.hide() }
   wait(200ms)
   expect Speaker.tones.map(tone => tone.from) == [70.0, 330.0, 198.0]

@@ -2,16 +2,10 @@
 import browser
 
 // Pitches are in hertz, and times are in seconds.
-pub data Tone {
-  from: F64,
-  to: F64,
-  length: F64,
-  volume: F64,
-  delay: F64 = 0.0,
-  is_gruff: Bool = false,
-}
+pub data Tone { from: F64, to: F64, length: F64, volume: F64, is_gruff: Bool = false }
 
 pub port Speaker {
+  // The tone starts at once, since the tab might be hidden by any later time.
   play(tone: Tone)
 }
 
@@ -27,7 +21,7 @@ pub WebAudio is Speaker {
 fn synthesize(tone: Tone) {
   if @audio is none and window.supports("AudioContext") { @audio = AudioContext() }
   context = @audio else return
-  start = context.current_time + tone.delay
+  start = context.current_time
   end = start + tone.length
 
   voice = OscillatorNode(context, type: if tone.is_gruff { :sawtooth } else { :triangle })
