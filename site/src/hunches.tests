@@ -52,3 +52,20 @@ test "a hunch that a roll has ruled out is hidden at once, and comes back when i
   roll_across(tab, 345.0)
   expect tab.count(css(".hunch.fitting")) < 20
 }
+
+test "no frame after a reload has the real dog as a hunch" {
+  set_time_limit(120s)
+  (house, x, y, rope) = each((3, 431, 192, 146), (12, 529, 468, 118))
+  tab = open_game("/?street=puppy&house={house}")
+  for roll in 0..house { roll_across(tab, F64(40 + 45 * roll)) }
+
+  always(
+    () => tab.count(css(".hunch circle[cx='{x}'][cy='{y}'][r='{rope}']")) == 0,
+    () => {
+      tab.reload()
+      wait(5s)
+    },
+  )
+
+  expect tab.count(css(".hunch.fitting")) > 0
+}
