@@ -11,6 +11,11 @@ limits site
   only site/src/game, site/src/rules/logbook may use site/src/rules/visit.Visit.set_off
   only site/src/game may use site/src/rules/logbook.Logbook.resume
 
+  // Nor can a yard's dogs be placed again from its random numbers. The grass places no dogs, and is
+  // the same in every yard.
+  only site/src/rules/dice, site/src/picture/scenery may use random.new, random.stream
+  only site/src/rules/street may use site/src/rules/dice.for_yard
+
   // No sound goes round the port that the tests listen to.
   only site/src/speaker may use Media
 

@@ -1,6 +1,6 @@
 // The faint circles that show where the dogs could be. They gather as the rolls add up.
-import random
 import ./game
+import ./rules/dice
 import ./rules/hunch { Clues, Hunch }
 import ./saved
 
@@ -21,7 +21,7 @@ task think {
   run while saved.settings.shows_hunches
   restart on @clues
 
-  var rng = random.new(@clues.rolls.size)
+  var rng = dice.for_hunches(@clues.rolls.size)
   if @hunches.first()?.dogs.size != @clues.street.dogs {
     @hunches = List.filled_by(hunch_count, _ => Hunch.random(@clues.street, edit rng))
   }

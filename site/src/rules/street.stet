@@ -1,6 +1,7 @@
 // The streets of the round, and how the yard at each address is laid out. An address always has the
 // same yard, so it's all that a link or a saved game needs to name.
 import random { Rng }
+import ./dice
 import ./geometry { Line, Point, foot, yard_depth, yard_width }
 import ./route { stride }
 import ./yard { Dog, Rope, Yard, gate, is_comfortable }
@@ -57,7 +58,7 @@ pub fn Address.lay_out(self) -> Yard {
     any dog in result.dogs { dog.reaches(Line { from: gate, to: mailbox }) }
   }
 
-  var rng = random.stream(@number, Int(@street))
+  var rng = dice.for_yard(self)
   loop {
     dogs = place_dogs(@street, edit rng) else continue
     mailboxes = place_mailboxes(@street, dogs, edit rng) else continue

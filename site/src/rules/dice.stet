@@ -1,0 +1,9 @@
+// The generators that place dogs, real or guessed. Two that gave the same numbers would place the
+// same dogs, so they're all seeded here.
+import random { Rng }
+import ./street { Address }
+
+// Links and saved games depend on this.
+pub fn for_yard(address: Address) -> Rng { random.stream(address.number, Int(address.street)) }
+
+pub fn for_hunches(rolls: Size) -> Rng { random.new(rolls) }
