@@ -48,8 +48,13 @@ REVIEWS.md has the bugs that are known in those parts.
 
 - Proved: until then, a visit keeps its yard to itself and has no stamps. What it tells the page depends on the dogs only through the counts and the mailboxes (visit.stet).
 - Checked by the compiler: the page reads a visit's yard only in the ways that those proofs cover, and lays one out only to begin a visit (app.stet). Only game.stet and the logbook can tell a visit to roll or set off, and only speaker.stet can make sound (package.stet).
-- Not proved: that the page gives nothing away by some other route. The address settles where the dogs are, and in a few yards a hunch does briefly show the real dog (REVIEWS.md).
+- Not proved: that the page gives nothing away by some other route. The address settles where the dogs are.
 - Only tested: a few pairs of yards with different dogs give the same page, saves and sounds for as long as their counts agree (secrecy.tests). The hunches and the mailboxes are compared only in yards with one dog.
+
+**A hunch is a guess from what the player has been told,** and matches a dog only by the counts or by chance.
+
+- Checked by the compiler: only the code that lays out a yard can get that yard's generator, and only dice.stet and the grass can seed one (package.stet).
+- Only tested, at all 4,995 addresses and after any number of rolls: that the hunches' first 50,000 random numbers don't run into the start of a yard's, nor a yard's first 2,000 into the start of the hunches' (dice.tests).
 
 **The mailboxes are a clue, and "How to play" says so.** Each is more than two feet clear of every dog's circle, and some dog can reach the straight walk to it from the gate. The hunches use only the first of those facts.
 

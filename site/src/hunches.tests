@@ -40,7 +40,9 @@ test "hunches are found in the busiest yard, with every roll used" {
   set_time_limit(120s)
   tab = open_game("/?street=mastiff&house=1")
   tab.store(:local, "logbook", busiest_logbook())
-  wait(10s)
+
+  // The search takes up to 240 frames.
+  wait(48s)
   expect tab.is_visible("63 of 63 rolls") and tab.count(css(".hunch.fitting")) >= 10
 }
 

@@ -6,4 +6,5 @@ import ./street { Address }
 // Links and saved games depend on this.
 pub fn for_yard(address: Address) -> Rng { random.stream(address.number, Int(address.street)) }
 
-pub fn for_hunches(rolls: Size) -> Rng { random.new(rolls) }
+// Each street has the stream with its own number, counting from 0, so this one is no street's.
+pub fn for_hunches(rolls: Size) -> Rng { random.stream(rolls, -1) }
