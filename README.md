@@ -79,7 +79,7 @@ REVIEWS.md has the bugs that are known in those parts.
 - Only tested: that the page never draws too many rings, and that a tab catches up with the others before it saves. The compiler checks that every save goes through the function that does so (app.stet).
 - Moves can still be lost. If two tabs move within a few milliseconds, one move may go, and a browser that's killed can lose its last minute. A tab that can't save doesn't catch up either. Reloading it loses its unsaved moves, so those rolls and that walk can be tried again.
 
-**Pressing twice on any button but Set off never sets off.** Set off ignores a press that begins within two seconds of the end of one on another button, and within 24 pixels of it, unless there was a press elsewhere between them. A count in the log is such a button, and so is any part of a dialog or its backdrop. Every other press sets off at once, and so does a key. Undo and Redo stay where they are, whatever they take back or bring back.
+**Pressing twice on any button but Set off never sets off.** Set off ignores a press that begins within two seconds of the end of one on another button, and within 24 pixels of it, unless there was a press elsewhere between them. A count in the log is such a button, and so is any part of a dialog or its backdrop. Otherwise one press sets off, and a key always does. Undo and Redo stay where they are, whatever they take back or bring back, unless the warning about saving comes or goes.
 
 - Checked by the compiler: the page can't set off without asking whether this is a second press, and being told that it isn't (presses.stet).
 - Only tested: that the answer is right, for each button in Mark, Adjust and the dialogs, on a phone and on a desk. So is where Undo and Redo are (presses.tests).
@@ -149,7 +149,7 @@ From the gate, the walk goes straight to the latest stop that it can, and on fro
 
 ## The code
 
-In site/src, rules/ has the game, with no vars or views. picture/ draws the yard, and panel/ is the envelope beside it. game.stet holds the visit that's being played, hand.stet turns presses into moves, and speaker.stet alone makes sound.
+In site/src, rules/ has the game, with no vars or views. picture/ draws the yard, and panel/ is the envelope beside it. game.stet holds the visit that's being played, hand.stet turns presses into moves, and speaker.stet alone makes sound. presses.stet spots a second press, and scrolling.stet keeps a scrolled page from jumping.
 
 The page uses Stet's look, icons, tabs, dialogs, toasts, tooltips, shortcuts, list keys and undo. It leaves out these parts:
 

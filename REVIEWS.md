@@ -1,5 +1,7 @@
 # Reviews
 
+Bugs 1 to 6 below are fixed, and so are the slow second click and the pinch. Straighten's question about mailboxes is settled. Bug 7 and the other gaps are still open.
+
 ## 2027-01-08, at 8ea908d
 
 I played the built page in Chromium, by mouse, touch and keys, in windows from 360 to 1400 pixels wide.
