@@ -1,14 +1,14 @@
 // The Walk tool's Adjust mode. These are all at 41 Terrier Terrace.
 import test_tabs { BrowserTab, css }
 import ./player {
-  adjusting, attributes, click_at, drag, ends, finish, handles, open_with_walk, shown_length,
-  start_drag, terrace, walk, yard,
+  Inches, adjusting, attributes, click_at, drag, ends, finger_drag, finish, handles, open_with_walk,
+  point_to, shown_length, start_drag, terrace, touch, walk, yard,
 }
 
 with test_tabs
 
-const straight_walk: List<(Int, Int)> = [(120, 480), (216, 216), (48, 168)]
-const short_walk: List<(Int, Int)> = [(216, 576), (120, 480), (216, 216), (48, 168)]
+const straight_walk: List<Inches> = [(120, 480), (216, 216), (48, 168)]
+const short_walk: List<Inches> = [(216, 576), (120, 480), (216, 216), (48, 168)]
 
 // Both of those end like this.
 const round = "120,480 216,216 48,168"
@@ -19,15 +19,15 @@ test "a corner is added, moved and removed, and each of those is saved and is on
   set_time_limit(120s)
   tab = adjusting(straight_walk)
   expect handles(tab).is_empty()
-  drag(tab, (240.0, 528.0), (216.0, 576.0))
+  drag(tab, (240, 528), (216, 576))
   expect walk(tab) == "360,576 216,576 {round}" and shown_length(tab) == "61 ft 4 in"
-  drag(tab, (220.0, 580.0), (244.0, 568.0))
+  drag(tab, (220, 580), (244, 568))
   expect handles(tab) == ["240 564"] and shown_length(tab) == "60 ft 3 in"
 
   saved = tab.stored(:local, "logbook")
-  click_at(tab, 216.0, 216.0)
+  click_at(tab, (216, 216))
   expect walk(tab) == "360,576 240,564 {round}" and tab.stored(:local, "logbook") == saved
-  click_at(tab, 240.0, 564.0)
+  click_at(tab, (240, 564))
   expect handles(tab).is_empty() and shown_length(tab) == "59 ft 6 in"
   expect tab.stored(:local, "logbook") != saved
 
@@ -47,10 +47,10 @@ test "a click removes the later of two corners, and a mailbox that's passed stay
   set_time_limit(120s)
   tab = adjusting([(140, 576), (140, 300)])
   expect handles(tab) == ["140 576", "140 480", "140 480", "140 300"]
-  click_at(tab, 140.0, 480.0)
+  click_at(tab, (140, 480))
   expect walk(tab) == "360,576 140,576 140,480 120,480 140,300"
   expect shown_length(tab) == "43 ft 1 in"
-  drag(tab, (140.0, 300.0), (226.0, 216.0))
+  drag(tab, (140, 300), (226, 216))
   expect shown_length(tab) == "51 ft 8 in" and tab.is_visible("2 mailboxes to go.")
 }
 
@@ -58,15 +58,15 @@ test "the walk, its length and its red stretches follow a drag, until Escape can
   set_time_limit(120s)
   tab = open_with_walk(terrace, short_walk)
   tab.click("Mark")
-  drag(tab, (279.0, 454.0), (368.0, 454.0))
+  drag(tab, (279, 454), (368, 454))
   tab.click("Walk")
   tab.click("Adjust")
   saved = tab.stored(:local, "logbook")
 
   // The corner doesn't vanish while the press could still be a click.
-  start_drag(tab, (216.0, 576.0), (218.0, 576.0))
+  start_drag(tab, (216, 576), (218, 576))
   expect handles(tab) == ["216 576"] and tab.count(css(".risky")) == 0
-  tab.point_at(yard(), 195.0, 500.0)
+  point_to(tab, (195, 500))
   expect walk(tab) == "360,576 195,500 {round}" and shown_length(tab) == "59 ft 8 in"
   expect attributes(tab, ".corner.held", ["cx", "cy"]) == "195 500"
   expect ends(tab, ".risky") == "360 576 195 500"
@@ -80,24 +80,22 @@ test "the walk, its length and its red stretches follow a drag, until Escape can
 test "a corner is dragged to the fence, and from the sidewalk by as much as the drag" {
   set_time_limit(120s)
   tab = adjusting(short_walk)
-  drag(tab, (216.0, 576.0), (216.0, 640.0))
-  drag(tab, (216.0, 600.0), (216.0, 630.0))
-  click_at(tab, 216.0, 630.0)
+  drag(tab, (216, 576), (216, 640))
+  drag(tab, (216, 600), (216, 630))
+  click_at(tab, (216, 630))
   expect handles(tab) == ["216 600"]
-  drag(tab, (216.0, 615.0), (200.0, 575.0))
+  drag(tab, (216, 615), (200, 575))
   expect handles(tab) == ["200 560"]
 }
 
 test "a finger bends a leg and removes a corner, and an interrupted touch does nothing" {
   set_time_limit(120s)
   tab = adjusting(straight_walk)
-  tab.finger_down(yard(), 240.0, 528.0)
-  tab.finger_move(yard(), 216.0, 576.0)
-  tab.finger_up()
-  tab.finger_down(yard(), 216.0, 576.0)
+  finger_drag(tab, (240, 528), (216, 576))
+  touch(tab, (216, 576))
   tab.cancel_touch()
   expect walk(tab) == "360,576 216,576 {round}"
-  tab.finger_down(yard(), 210.0, 570.0)
+  touch(tab, (210, 570))
   tab.finger_up()
   expect walk(tab) == "360,576 {round}"
 }
@@ -133,11 +131,11 @@ test "the Walk tool starts in Draw, which has no handles and adds to the walk" {
   tab = open_with_walk(terrace, [])
   expect mode(tab) == ["Draw"]
   tab.click("Adjust")
-  click_at(tab, 216.0, 576.0)
+  click_at(tab, (216, 576))
   expect walk(tab) == "360,576" and tab.has_text(css(".advice"), "no walk to adjust")
 
   tab.click("Draw")
-  click_at(tab, 216.0, 576.0)
+  click_at(tab, (216, 576))
   expect walk(tab) == "360,576 216,576" and handles(tab).is_empty()
   tab.click("Adjust")
   tab.press("3")
@@ -168,9 +166,9 @@ test "nothing can be adjusted after setting off" {
   tab = adjusting(short_walk)
   finish(tab)
   saved = tab.stored(:local, "logbook")
-  drag(tab, (216.0, 576.0), (240.0, 564.0))
-  drag(tab, (170.0, 350.0), (100.0, 350.0))
-  click_at(tab, 216.0, 576.0)
+  drag(tab, (216, 576), (240, 564))
+  drag(tab, (170, 350), (100, 350))
+  click_at(tab, (216, 576))
   press_keys(tab, "enter up enter ctrl+z")
   expect walk(tab) == "360,576 216,576 {round}" and handles(tab).is_empty()
   expect tab.stored(:local, "logbook") == saved
@@ -179,8 +177,8 @@ test "nothing can be adjusted after setting off" {
 test "a corner that another tab removes in the middle of a drag isn't brought back" {
   set_time_limit(120s)
   (tab, other) = (adjusting([(500, 500), (600, 300)]), adjusting([]))
-  start_drag(tab, (600.0, 300.0), (650.0, 250.0))
-  click_at(other, 600.0, 300.0)
+  start_drag(tab, (600, 300), (650, 250))
+  click_at(other, (600, 300))
   tab.pointer_up()
   expect walk(tab) == "360,576 500,500" and walk(other) == "360,576 500,500"
 }

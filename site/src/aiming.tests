@@ -2,18 +2,18 @@
 // so that it shares no geometry with the rules.
 import random { Rng }
 import test_tabs { BrowserTab, css }
-import ./player { attributes, click_at, drag, ends, open_game, start_drag, yard }
+import ./player { Inches, attributes, click_at, drag, ends, open_game, point_to, start_drag }
 
 with test_tabs
 
 // Band 0 is the sidewalk before the grass, 1 is the grass, and 2 is the sidewalk after it.
-fn pick_in_band(band: Int, far_fence: Int, edit rng: Rng) -> F64 {
+fn pick_in_band(band: Int, far_fence: Int, edit rng: Rng) -> Int {
   (low, high) = [(-40, 0), (1, far_fence - 1), (far_fence, far_fence + 40)][band]
-  F64(rng.between(low, high))
+  rng.between(low, high)
 }
 
 // The nine regions are the grass, the four sidewalks and their four corners.
-fn pick_in_region(region: Int, edit rng: Rng) -> (F64, F64) {
+fn pick_in_region(region: Int, edit rng: Rng) -> Inches {
   x = pick_in_band(region % 3, 720, edit rng)
   (x, pick_in_band(region / 3, 600, edit rng))
 }
@@ -23,8 +23,8 @@ fn are_past_one_fence(inches: [F64], far_fence: F64) -> Bool {
 }
 
 // Where the cart should start and stop, as x, y, x and y, if it should roll at all.
-fn true_ends(first: (F64, F64), second: (F64, F64)) -> List<F64> {
-  var xs = [first.0, second.0], ys = [first.1, second.1]
+fn true_ends(first: Inches, second: Inches) -> List<F64> {
+  var xs = [F64(first.0), F64(second.0)], ys = [F64(first.1), F64(second.1)]
   if are_past_one_fence(xs, 720.0) or are_past_one_fence(ys, 600.0) {
     for edit x in xs { x = x.clamp(0.0, 720.0) }
     for edit y in ys { y = y.clamp(0.0, 600.0) }
@@ -61,8 +61,8 @@ test "a line between any two regions shows where it was drawn, and is rolled the
     if is_dragged {
       start_drag(tab, first, second)
     } else {
-      click_at(tab, first.0, first.1)
-      tab.point_at(yard(), second.0, second.1)
+      click_at(tab, first)
+      point_to(tab, second)
     }
 
     (shown, wanted) = (line_shown(tab, ".aim"), true_ends(first, second))
@@ -87,11 +87,11 @@ test "a line between any two regions shows where it was drawn, and is rolled the
 test "for a ring or a walk, a point on the sidewalk means the nearest one on the fence" {
   tab = open_game()
   tab.click("Mark")
-  drag(tab, (-30.0, 100.0), (-10.0, 220.0))
+  drag(tab, (-30, 100), (-10, 220))
   expect attributes(tab, ".ring", ["transform"]) == "translate(0 100)"
   expect tab.texts(css(".rings li")) == ["A: 10 ft 0 in"]
 
   tab.click("Walk")
-  drag(tab, (-30.0, 500.0), (100.0, 630.0))
+  drag(tab, (-30, 500), (100, 630))
   expect attributes(tab, ".swath", ["points"]) == "360,576 0,500 100,600"
 }

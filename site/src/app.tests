@@ -81,9 +81,9 @@ test "a button that erases makes one move, even if it's double clicked or Enter 
   set_time_limit(120s)
   tab = player.open_game("/?street=terrier&house=1")
   tab.click("Mark")
-  for x in [100.0, 350.0, 600.0] { player.click_at(tab, x, 100.0) }
+  for x in [100, 350, 600] { player.click_at(tab, (x, 100)) }
   tab.click("Walk")
-  player.click_at(tab, 100.0, 500.0)
+  player.click_at(tab, (100, 500))
   before = tab.stored(:local, "logbook")
 
   for (tool, button) in [

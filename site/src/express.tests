@@ -2,7 +2,7 @@
 import json
 import test_tabs { BrowserTab, css, wait }
 import ./player {
-  click_each, finish, open_game, open_with_walk, reported_lengths, shown_length, terrace,
+  Inches, click_each, finish, open_game, open_with_walk, reported_lengths, shown_length, terrace,
 }
 import ./rules/logbook { Entry, Logbook }
 import ./rules/samples { dog_at, line }
@@ -12,9 +12,9 @@ import ./rules/street { Address }
 with test_tabs
 
 // At 41 Terrier Terrace, whose allowance is 66 ft 4 in.
-const short_walk: List<(Int, Int)> = [(216, 576), (120, 480), (216, 216), (48, 168)]
+const short_walk: List<Inches> = [(216, 576), (120, 480), (216, 216), (48, 168)]
 
-const long_walk: List<(Int, Int)> = [
+const long_walk: List<Inches> = [
   (360, 600), (0, 600), (0, 480), (120, 480), (0, 480), (0, 168), (48, 168), (216, 216),
 ]
 
@@ -45,7 +45,7 @@ test "a walk that's just as long as the allowance earns Express, and one an inch
 }
 
 // Walks at 41 Terrier Terrace, with every dog ringed after this many rolls.
-fn finish_survey(rolls: Size, clicks: [(Int, Int)]) -> BrowserTab {
+fn finish_survey(rolls: Size, clicks: [Inches]) -> BrowserTab {
   entry = Entry {
     address: Address { street: :terrier, number: 41 },
     lines: List.filled_by(rolls, i => line(0, 20 * i, 720, 20 * i)),

@@ -1,5 +1,5 @@
 import test_tabs { css, wait }
-import ./player { attributes, click_at, drag, draw_rash_walk, draw_safe_walk, open_game }
+import ./player { attributes, click_at, draw_rash_walk, draw_safe_walk, open_game }
 
 with test_tabs
 
@@ -33,6 +33,6 @@ test "a walk through the circle ends at the dog, and can't then be redrawn" {
   tab.click("Set off")
   tab.click("Skip to the end")
   expect tab.count(css(".carrier.caught")) == 1 and tab.count(css(".is-delivered")) == 1
-  click_at(tab, 100.0, 100.0)
+  click_at(tab, (100, 100))
   expect attributes(tab, ".swath", ["points"]) == "360,576 200,300 264,72 624,144"
 }

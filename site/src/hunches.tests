@@ -5,7 +5,7 @@ with test_tabs
 
 test "every hunch touches the loud line, and stays clear of the silent ones" {
   tab = open_game()
-  for y in [200.0, 345.0, 480.0] { roll_across(tab, y) }
+  for y in [200, 345, 480] { roll_across(tab, y) }
   wait(10s)
   expect tab.count(css(".hunch.fitting")) == 20
   for place in 1..=20 {
@@ -18,7 +18,7 @@ test "every hunch touches the loud line, and stays clear of the silent ones" {
 
 test "hunches can be turned off, and stay off" {
   tab = open_game()
-  roll_across(tab, 200.0)
+  roll_across(tab, 200)
   expect tab.count(css(".hunch.fitting")) > 0
   tab.click("Hunches")
   tab.reload()
@@ -28,10 +28,10 @@ test "hunches can be turned off, and stay off" {
 
 test "on another street, each hunch has that street's number of dogs" {
   tab = open_game()
-  roll_across(tab, 200.0)
+  roll_across(tab, 200)
   tab.click("Streets")
   tab.click("New yard on Terrier Terrace")
-  roll_across(tab, 200.0)
+  roll_across(tab, 200)
   wait(10s)
   expect tab.count(css(".hunch.fitting circle")) == 60
 }
@@ -48,10 +48,10 @@ test "hunches are found in the busiest yard, with every roll used" {
 
 test "a hunch that a roll has ruled out is hidden at once, and comes back when it fits again" {
   tab = open_game()
-  roll_across(tab, 200.0)
+  roll_across(tab, 200)
   wait(5s)
   expect tab.count(css(".hunch.fitting")) == 20
-  roll_across(tab, 345.0)
+  roll_across(tab, 345)
   expect tab.count(css(".hunch.fitting")) < 20
 }
 
@@ -59,7 +59,7 @@ test "no frame after a reload has the real dog as a hunch" {
   set_time_limit(120s)
   (house, x, y, rope) = each((3, 431, 192, 146), (12, 529, 468, 118))
   tab = open_game("/?street=puppy&house={house}")
-  for roll in 0..house { roll_across(tab, F64(40 + 45 * roll)) }
+  for roll in 0..house { roll_across(tab, 40 + 45 * roll) }
 
   always(
     () => tab.count(css(".hunch circle[cx='{x}'][cy='{y}'][r='{rope}']")) == 0,

@@ -1,5 +1,7 @@
 import test_tabs { BrowserTab, css, wait }
-import ./player { attributes, click_at, drag, ends, logged_barks, open_game, start_drag, yard }
+import ./player {
+  attributes, click_at, drag, ends, logged_barks, open_game, point_to, start_drag, yard,
+}
 
 with test_tabs
 
@@ -35,8 +37,8 @@ test "each tool can be used without a pointer" {
 test "undoing the ring that's being dragged ends the drag" {
   tab = open_game()
   tab.press("2")
-  drag(tab, (200.0, 300.0), (300.0, 300.0))
-  start_drag(tab, (200.0, 300.0), (400.0, 200.0))
+  drag(tab, (200, 300), (300, 300))
+  start_drag(tab, (200, 300), (400, 200))
   tab.press("ctrl+z")
   tab.pointer_up()
   expect tab.count(css(".ring")) == 0
@@ -70,14 +72,14 @@ test "the keys make the same moves as a pointer, with every tool, on and around 
   by_pointer = open_game("/?street=terrier&house=1", browser: "pointer")
   for tab in [by_keys, by_pointer] { tab.click(tool) }
 
-  var from = (360.0, 300.0)
+  var from = (360, 300)
   for (right, down) in [(5, 0), (3, 0), (-2, 1), (0, 3)] {
     by_keys.press_in(yard(), "enter")
     press_times(by_keys, if right < 0 { "left" } else { "right" }, right.abs())
     press_times(by_keys, "down", down)
     by_keys.press("enter")
 
-    to = (from.0 + F64(12 * right), from.1 + F64(12 * down))
+    to = (from.0 + 12 * right, from.1 + 12 * down)
     drag(by_pointer, from, to)
     from = to
 
@@ -88,7 +90,7 @@ test "the keys make the same moves as a pointer, with every tool, on and around 
 
 test "the keys begin a line at the fence, when the pointer was left on the sidewalk" {
   tab = open_game()
-  tab.point_at(yard(), -30.0, 100.0)
+  point_to(tab, (-30, 100))
   tab.press_in(yard(), "enter")
   expect attributes(tab, ".cursor", ["transform"]) == "translate(0 100)"
   press_times(tab, "right", 3)
@@ -98,8 +100,8 @@ test "the keys begin a line at the fence, when the pointer was left on the sidew
 
 test "Enter rolls the line that shows, when it's aimed by a pointer on the sidewalk" {
   tab = open_game()
-  click_at(tab, 100.0, 240.0)
-  tab.point_at(yard(), 484.0, 624.0)
+  click_at(tab, (100, 240))
+  point_to(tab, (484, 624))
   shown = ends(tab, ".aim")
   tab.press("enter")
   wait(2s)

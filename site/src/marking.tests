@@ -10,13 +10,13 @@ fn ring(tab: BrowserTab) -> Text {
 test "a ring is drawn, moved and stretched, and each of those can be undone" {
   tab = open_game()
   tab.click("Mark")
-  drag(tab, (200.0, 300.0), (300.0, 300.0))
-  drag(tab, (200.0, 300.0), (400.0, 200.0))
-  drag(tab, (500.0, 200.0), (546.0, 200.0))
+  drag(tab, (200, 300), (300, 300))
+  drag(tab, (200, 300), (400, 200))
+  drag(tab, (500, 200), (546, 200))
   expect ring(tab) == "translate(400 200) 146" and tab.texts(css(".rings li")) == ["A: 12 ft 2 in"]
 
   // There's only one dog, so this makes no second ring, and leaves nothing to undo.
-  click_at(tab, 50.0, 550.0)
+  click_at(tab, (50, 550))
   tab.click("Undo")
   expect ring(tab) == "translate(400 200) 100"
   tab.click("Undo")
@@ -29,15 +29,15 @@ test "a ring is drawn, moved and stretched, and each of those can be undone" {
 
 test "lines say whether they need more rings or fewer, even in the middle of a drag" {
   tab = open_game()
-  roll_across(tab, 200.0)
-  roll_across(tab, 500.0)
+  roll_across(tab, 200)
+  roll_across(tab, 500)
   tab.click("Mark the dogs")
-  drag(tab, (200.0, 480.0), (260.0, 480.0))
+  drag(tab, (200, 480), (260, 480))
   expect tab.texts(css(".tag")) == ["+1", "−1"] and tab.is_visible("2 lines don't fit yet.")
-  start_drag(tab, (200.0, 480.0), (200.0, 350.0))
+  start_drag(tab, (200, 480), (200, 350))
   expect tab.texts(css(".tag")) == ["+1"] and tab.is_visible("1 line doesn't fit yet.")
   tab.pointer_up()
-  drag(tab, (200.0, 350.0), (200.0, 260.0))
+  drag(tab, (200, 350), (200, 260))
   expect tab.count(css(".tag")) == 0 and tab.is_visible("Every line fits.")
   expect logged_barks(tab) == ["1", "0"]
 }
@@ -45,8 +45,8 @@ test "lines say whether they need more rings or fewer, even in the middle of a d
 test "Escape puts a ring back where it was" {
   tab = open_game()
   tab.click("Mark")
-  drag(tab, (200.0, 300.0), (300.0, 300.0))
-  start_drag(tab, (200.0, 300.0), (400.0, 200.0))
+  drag(tab, (200, 300), (300, 300))
+  start_drag(tab, (200, 300), (400, 200))
   tab.press("escape")
   tab.pointer_up()
   expect ring(tab) == "translate(200 300) 100"
@@ -55,8 +55,8 @@ test "Escape puts a ring back where it was" {
 test "removing one ring keeps the other, and the walk says that a dog has none" {
   tab = open_game("/?street=beagle&house=2")
   tab.click("Mark")
-  drag(tab, (200.0, 300.0), (300.0, 300.0))
-  click_at(tab, 550.0, 150.0)
+  drag(tab, (200, 300), (300, 300))
+  click_at(tab, (550, 150))
   expect tab.texts(css(".rings li")) == ["A: 8 ft 4 in", "B: 9 ft 6 in"]
   tab.click("Remove ring B")
   expect ring(tab) == "translate(200 300) 100"
@@ -67,8 +67,8 @@ test "removing one ring keeps the other, and the walk says that a dog has none" 
 test "a double click removes one ring, and not the next one too" {
   tab = open_game("/?street=beagle&house=2")
   tab.click("Mark")
-  click_at(tab, 200.0, 300.0)
-  click_at(tab, 550.0, 150.0)
+  click_at(tab, (200, 300))
+  click_at(tab, (550, 150))
   tab.double_click("Remove ring A")
   expect tab.count(css(".ring")) == 1 and ring(tab) == "translate(550 150) 114"
 }

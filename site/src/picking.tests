@@ -1,6 +1,8 @@
 // A count in the log picks out its line and its badge.
 import test_tabs { BrowserTab, css, wait }
-import ./player { attributes, drag, ends, open_game, roll_across, yard }
+import ./player {
+  attributes, drag, draw_safe_walk, ends, finger_drag, open_game, roll_across, yard,
+}
 
 with test_tabs
 
@@ -9,7 +11,7 @@ const heights: List<Int> = [200, 500, 100]
 
 fn rolled_thrice() -> BrowserTab {
   tab = open_game()
-  for y in heights { roll_across(tab, F64(y)) }
+  for y in heights { roll_across(tab, y) }
   tab
 }
 
@@ -64,9 +66,7 @@ test "a tap picks out a line and brings it into sight, until the next roll" {
   expect_picked(tab, 2)
   expect tab.bounding_box(yard()).y > -1.0
 
-  tab.finger_down(yard(), 100.0, 400.0)
-  tab.finger_move(yard(), 300.0, 400.0)
-  tab.finger_up()
+  finger_drag(tab, (100, 400), (300, 400))
   wait(2s)
   expect tab.count(css(".track")) == 4 and is_none_picked(tab)
 }
@@ -76,7 +76,7 @@ test "nothing stays picked in another yard" {
   tab = rolled_thrice()
   tab.click("Streets")
   tab.click("New yard on Beagle Row")
-  for y in heights { drag(tab, (100.0, F64(y)), (300.0, F64(y))) }
+  for y in heights { drag(tab, (100, y), (300, y)) }
   wait(2s)
   tab.click(count(1))
   expect_picked(tab, 1)
@@ -88,7 +88,7 @@ test "nothing stays picked in another yard" {
 test "a double tap on a count doesn't set off, though the page scrolls under it" {
   set_time_limit(120s)
   tab = rolled_thrice()
-  player.draw_safe_walk(tab)
+  draw_safe_walk(tab)
 
   // At this height, showing the yard puts the button just where the count was.
   tab.resize(360, 600)

@@ -1,31 +1,28 @@
 // A second finger calls off the drag, and a pinch changes nothing in the game.
 import random { Rng }
 import test_tabs { BrowserTab, css, wait }
-import ./player { click_at, click_each, ends, open_window, safe_walk, walk, yard }
+import ./player {
+  Inches, click_at, click_each, ends, finger_drag, open_window, safe_walk, slide, touch, walk,
+}
 
 with test_tabs
 
-fn pinch(tab: BrowserTab, x: F64, y: F64, first_to_lift: Int) {
-  tab.finger_down(yard(), x, y)
-  tab.finger_down(yard(), x + 60.0, y + 40.0, finger: 2)
-  tab.finger_move(yard(), x - 90.0, y - 60.0)
-  tab.finger_move(yard(), x + 75.0, y + 100.0, finger: 2)
+fn pinch(tab: BrowserTab, at: Inches, first_to_lift: Int) {
+  (x, y) = at
+  touch(tab, at)
+  touch(tab, (x + 60, y + 40), finger: 2)
+  slide(tab, (x - 90, y - 60))
+  slide(tab, (x + 75, y + 100), finger: 2)
   tab.finger_up(finger: first_to_lift)
   tab.finger_up(finger: 3 - first_to_lift)
-}
-
-fn swipe_across(tab: BrowserTab, y: F64) {
-  tab.finger_down(yard(), 100.0, y)
-  tab.finger_move(yard(), 400.0, y)
-  tab.finger_up()
 }
 
 test "a pinch spends no roll, and one finger can then roll" {
   set_time_limit(120s)
   tab = open_window(390, 844)
-  pinch(tab, 330.0, 280.0, each(1, 2))
+  pinch(tab, (330, 280), each(1, 2))
   expect tab.is_visible("0 of 15 rolls")
-  swipe_across(tab, 550.0)
+  finger_drag(tab, (100, 550), (400, 550))
   wait(1.2s)
   expect ends(tab, ".track") == "0 550 720 550"
 }
@@ -36,37 +33,37 @@ test "a pinch leaves no ring and no stop, and moves no corner" {
   tab = open_window(390, 844)
   for tool in ["Mark", "Walk"] {
     tab.click(tool)
-    pinch(tab, 330.0, 280.0, first_to_lift)
+    pinch(tab, (330, 280), first_to_lift)
     expect tab.count(css(".ring")) == 0 and walk(tab) == "360,576"
   }
 
   click_each(tab, safe_walk)
   tab.click("Adjust")
-  pinch(tab, 640.0, 330.0, first_to_lift)
+  pinch(tab, (640, 330), first_to_lift)
   expect walk(tab) == "360,576 640,330 624,144 560,15 320,15 264,72"
 }
 
 // The first finger takes the safe walk's first corner, and may drag it. Then up to three land,
 // slide and lift in any order, until they're all up. The third is just off the yard, on its scale.
 fn fumble(tab: BrowserTab, edit rng: Rng, check: fn()) {
-  tab.finger_down(yard(), 640.0, 330.0)
-  if rng.chance(0.5) { tab.finger_move(yard(), 500.0, 450.0) }
+  touch(tab, (640, 330))
+  if rng.chance(0.5) { slide(tab, (500, 450)) }
   var down: List<Int> = [1], finger = rng.between(2, 3)
   for _ in 0..6 {
-    (x, y) = (F64(rng.below(720)), F64(rng.below(600)))
+    (x, y) = (rng.below(720), rng.below(600))
     if not down.has(finger) {
-      tab.finger_down(
-        if finger == 3 { css(".scale") } else { yard() },
-        x / 3.0,
-        y / 30.0,
-        finger: finger,
-      )
+      if finger == 3 {
+        tab.finger_down(css(".scale"), F64(x) / 3.0, F64(y) / 30.0, finger: finger)
+      } else {
+        touch(tab, (x / 3, y / 30), finger: finger)
+      }
+
       down.push(finger)
     } else if down.size > 1 and rng.chance(0.6) {
       tab.finger_up(finger: finger)
       down.retain(other => other != finger)
     } else if finger != 3 {
-      tab.finger_move(yard(), x, y, finger: finger)
+      slide(tab, (x, y), finger: finger)
     }
 
     check()
@@ -93,13 +90,11 @@ test "no gesture of several fingers draws or saves anything, and one finger then
   var rng = random.new(seed)
   for _ in 0..5 {
     // Escape forgets the first click of a line, and so does a second finger.
-    if tool == "Roll" and rng.chance(0.5) { click_at(tab, 50.0, 50.0) }
+    if tool == "Roll" and rng.chance(0.5) { click_at(tab, (50, 50)) }
     fumble(tab, edit rng, () => { expect drawing(tab) == drawn })
     expect drawing(tab) == drawn and tab.stored(:local, "logbook") == saved
   }
 
-  tab.finger_down(yard(), 640.0, 330.0)
-  tab.finger_move(yard(), 500.0, 450.0)
-  tab.finger_up()
+  finger_drag(tab, (640, 330), (500, 450))
   expect tab.stored(:local, "logbook") != saved
 }

@@ -37,21 +37,44 @@ pub fn open_window(width: Int, height: Int, address: Str = "/") -> BrowserTab {
   tab
 }
 
-pub fn start_drag(tab: BrowserTab, from: (F64, F64), to: (F64, F64)) {
-  tab.point_at(yard(), from.0, from.1)
+// Where a test points, in inches from the fence's top left corner. It may be on the sidewalk.
+pub type Inches = (Int, Int)
+
+pub fn point_to(tab: BrowserTab, to: Inches) { tab.point_at(yard(), F64(to.0), F64(to.1)) }
+
+pub fn start_drag(tab: BrowserTab, from: Inches, to: Inches) {
+  point_to(tab, from)
   tab.pointer_down()
-  tab.point_at(yard(), to.0, to.1)
+  point_to(tab, to)
 }
 
-pub fn drag(tab: BrowserTab, from: (F64, F64), to: (F64, F64)) {
+pub fn drag(tab: BrowserTab, from: Inches, to: Inches) {
   start_drag(tab, from, to)
   tab.pointer_up()
 }
 
-pub fn click_at(tab: BrowserTab, x: F64, y: F64) { drag(tab, (x, y), (x, y)) }
+pub fn click_at(tab: BrowserTab, at: Inches) { drag(tab, at, at) }
 
-pub fn roll_across(tab: BrowserTab, y: F64) {
-  drag(tab, (100.0, y), (300.0, y))
+pub fn click_each(tab: BrowserTab, clicks: [Inches]) {
+  for at in clicks { click_at(tab, at) }
+}
+
+pub fn touch(tab: BrowserTab, at: Inches, finger: Int = 1) {
+  tab.finger_down(yard(), F64(at.0), F64(at.1), finger: finger)
+}
+
+pub fn slide(tab: BrowserTab, to: Inches, finger: Int = 1) {
+  tab.finger_move(yard(), F64(to.0), F64(to.1), finger: finger)
+}
+
+pub fn finger_drag(tab: BrowserTab, from: Inches, to: Inches) {
+  touch(tab, from)
+  slide(tab, to)
+  tab.finger_up()
+}
+
+pub fn roll_across(tab: BrowserTab, y: Int) {
+  drag(tab, (100, y), (300, y))
   wait(1.2s)
 }
 
@@ -65,22 +88,18 @@ pub fn ends(tab: BrowserTab, selector: Str) -> Text {
   attributes(tab, selector, ["x1", "y1", "x2", "y2"])
 }
 
-pub fn click_each(tab: BrowserTab, spots: [(Int, Int)]) {
-  for (x, y) in spots { click_at(tab, F64(x), F64(y)) }
-}
-
 // 41 Terrier Terrace has mailboxes at (120, 480), (216, 216) and (48, 168).
 pub const terrace = "/?street=terrier&house=41"
 
 // Opens the yard, and draws a walk by these clicks.
-pub fn open_with_walk(address: Str, clicks: [(Int, Int)]) -> BrowserTab {
+pub fn open_with_walk(address: Str, clicks: [Inches]) -> BrowserTab {
   tab = open_game(address)
   tab.click("Walk")
   click_each(tab, clicks)
   tab
 }
 
-pub fn adjusting(clicks: [(Int, Int)]) -> BrowserTab {
+pub fn adjusting(clicks: [Inches]) -> BrowserTab {
   tab = open_with_walk(terrace, clicks)
   tab.click("Adjust")
   tab
@@ -100,20 +119,20 @@ pub fn shown_length(tab: BrowserTab) -> Text { tab.texts(css(".length b")).join(
 pub fn reported_lengths(tab: BrowserTab) -> List<Text> { tab.texts(css(".lengths dd")) }
 
 // The clicks of a walk that's safe in the first yard.
-pub const safe_walk: List<(Int, Int)> = [(640, 330), (624, 144), (560, 15), (320, 15), (264, 72)]
+pub const safe_walk: List<Inches> = [(640, 330), (624, 144), (560, 15), (320, 15), (264, 72)]
 
 pub fn draw_safe_walk(tab: BrowserTab) {
   tab.click("Walk")
-  start_drag(tab, (640.0, 330.0), (624.0, 144.0))
-  for (x, y) in [(560.0, 15.0), (320.0, 15.0), (264.0, 72.0)] { tab.point_at(yard(), x, y) }
+  start_drag(tab, (640, 330), (624, 144))
+  for to in [(560, 15), (320, 15), (264, 72)] { point_to(tab, to) }
   tab.pointer_up()
 }
 
 // This gets to the first mailbox, and then goes straight through the dog's circle.
 pub fn draw_rash_walk(tab: BrowserTab) {
   tab.click("Walk")
-  drag(tab, (200.0, 300.0), (264.0, 72.0))
-  click_at(tab, 624.0, 144.0)
+  drag(tab, (200, 300), (264, 72))
+  click_at(tab, (624, 144))
 }
 
 pub fn finish(tab: BrowserTab) {

@@ -12,7 +12,7 @@ const safe_stops = "360,576 640,330 624,144 560,15 320,15 264,72"
 fn with_ring_and_walk(width: Int, height: Int) -> BrowserTab {
   tab = open_window(width, height)
   tab.click("Mark")
-  drag(tab, (431.0, 192.0), (577.0, 192.0))
+  drag(tab, (431, 192), (577, 192))
   tab.click("Walk")
   click_each(tab, safe_walk)
   tab
@@ -91,7 +91,7 @@ test "one press sets off if it's later, elsewhere, by a key or after another pre
     "elsewhere" => press_at(tab, (spot.0 - 30.0, spot.1), false)
     "key" => tab.press_in("Set off", "enter")
     else => {
-      click_at(tab, 200.0, 100.0)
+      click_at(tab, (200, 100))
       press_at(tab, spot, false)
     }
   }
@@ -118,7 +118,7 @@ test "no button sets off when it's pressed twice within two seconds" {
   screen = each("Mark", "Adjust", "How to play", "Streets")
   tab = with_ring_and_walk(width, height)
   tab.click("Roll")
-  roll_across(tab, 200.0)
+  roll_across(tab, 200)
   (address, saved) = (tab.address(), tab.stored(:local, "logbook"))
   within = if screen is "Mark" | "Adjust" { "aside" } else { "dialog" }
   buttons = css("{within} :is(button, summary, [role=option]):not(#set-off)")
@@ -129,7 +129,7 @@ test "no button sets off when it's pressed twice within two seconds" {
     tab.store(:local, "logbook", saved)
     tab.visit(address)
     tab.click("Walk")
-    click_at(tab, 430.0, 200.0)
+    click_at(tab, (430, 200))
     if within == "aside" { scroll_to_bottom(tab) }
     danger = middle(tab.bounding_box("Set off"))
     tab.click(screen)
@@ -156,11 +156,11 @@ test "Undo and Redo stay where they are, whatever they take back or bring back" 
   set_time_limit(240s)
   (width, height) = each((320, 700), (390, 844), (1280, 560))
   tab = open_window(width, height, address: "/?street=beagle&house=6")
-  roll_across(tab, 400.0)
+  roll_across(tab, 400)
   var rng = random.new(width)
   for tool in ["Mark", "Walk", "Mark", "Walk"] {
     tab.click(tool)
-    for _ in 0..2 { click_at(tab, F64(rng.below(720)), F64(rng.below(600))) }
+    for _ in 0..2 { click_at(tab, (rng.below(720), rng.below(600))) }
   }
 
   for tool in ["Mark", "Walk", "Adjust"] {

@@ -8,9 +8,9 @@ with test_tabs
 
 test "a perfect visit earns every stamp" {
   tab = open_game()
-  roll_across(tab, 200.0)
+  roll_across(tab, 200)
   tab.click("Mark")
-  drag(tab, (420.0, 200.0), (560.0, 200.0))
+  drag(tab, (420, 200), (560, 200))
   draw_safe_walk(tab)
   finish(tab)
   expect tab.is_visible("Special delivery!")
@@ -26,7 +26,7 @@ test "a perfect visit earns every stamp" {
 test "a safe walk past a dog that was marked in the wrong place earns just the walk's stamps" {
   tab = open_game()
   tab.click("Mark")
-  drag(tab, (380.0, 200.0), (520.0, 200.0))
+  drag(tab, (380, 200), (520, 200))
   draw_safe_walk(tab)
   finish(tab)
   expect tab.is_visible("The mail got through!")

@@ -1,16 +1,16 @@
 import test_tabs { BrowserTab, css, open_blank_tab }
 import ./player {
-  attributes, click_at, drag, draw_rash_walk, finish, logged_barks, open_game, roll_across,
+  attributes, click_at, drag, draw_rash_walk, finish, logged_barks, open_game, roll_across, yard,
 }
 
 with test_tabs
 
 test "rolls and rings are still there after a reload" {
   tab = open_game()
-  roll_across(tab, 200.0)
+  roll_across(tab, 200)
   tab.click("Mark")
-  drag(tab, (200.0, 300.0), (300.0, 300.0))
-  drag(tab, (300.0, 300.0), (350.0, 300.0))
+  drag(tab, (200, 300), (300, 300))
+  drag(tab, (300, 300), (350, 300))
   tab.click("Undo")
   tab.reload()
   expect logged_barks(tab) == ["1"] and tab.attribute(css(".ring .rim"), "r") == "100"
@@ -27,9 +27,9 @@ test "a reload in the middle of a walk is no escape from the dog" {
 test "two tabs in one yard share its rolls" {
   set_time_limit(120s)
   (first, second) = (open_game(), open_game())
-  drag(first, (100.0, 200.0), (300.0, 200.0))
-  roll_across(second, 500.0)
-  roll_across(first, 100.0)
+  drag(first, (100, 200), (300, 200))
+  roll_across(second, 500)
+  roll_across(first, 100)
   expect logged_barks(first) == ["1", "0", "1"] and logged_barks(second) == ["1", "0", "1"]
 }
 
@@ -38,17 +38,17 @@ test "the game goes on if the browser can't save, or has saved nonsense" {
   tab.store(:local, "logbook", `{"entries": 7}`)
   tab.reload()
   tab.set_storage_full(true)
-  roll_across(tab, 200.0)
-  roll_across(tab, 400.0)
+  roll_across(tab, 200)
+  roll_across(tab, 400)
   expect logged_barks(tab) == ["1", "0"]
 }
 
 test "rolls that can't be saved aren't replaced by the last ones that were" {
   tab = open_game()
-  roll_across(tab, 200.0)
+  roll_across(tab, 200)
   tab.set_storage_full(true)
-  roll_across(tab, 400.0)
-  roll_across(tab, 100.0)
+  roll_across(tab, 400)
+  roll_across(tab, 100)
   expect logged_barks(tab) == ["1", "0", "1"]
 }
 
@@ -63,13 +63,13 @@ test "nothing is saved by a key or a click that leaves the visit as it was" {
 
   // With a later yard in the logbook, even saving the same visit again would change the order.
   tab.visit("/?street=puppy&house=4")
-  roll_across(tab, 200.0)
+  roll_across(tab, 200)
   tab.visit("/?street=puppy&house=3")
   before = tab.stored(:local, "logbook")
 
   for key in ["2", "3", "1", "left", "escape", "ctrl+z", "ctrl+shift+z"] {
-    tab.press_in(player.yard(), key)
-    if progress == :finished { click_at(tab, 100.0, 100.0) }
+    tab.press_in(yard(), key)
+    if progress == :finished { click_at(tab, (100, 100)) }
     expect tab.stored(:local, "logbook") == before
   }
 }

@@ -3,15 +3,20 @@
 import random
 import test_tabs { BoundingBox, BrowserTab, css, wait }
 import ./picture/frame
-import ./player { attributes, drag, ends, logged_barks, open_window, scroll_to_bottom, yard }
+import ./player {
+  Inches, attributes, drag, ends, logged_barks, open_window, point_to, scroll_to_bottom, slide,
+  touch, yard,
+}
 
 with test_tabs
 
 // A test's steps follow the yard wherever it goes, but a finger doesn't. This slides one to the
 // place on the screen where that point was when the yard was at `picture`.
-fn slide_to(tab: BrowserTab, picture: BoundingBox, x: F64, y: F64) {
+fn slide_to(tab: BrowserTab, picture: BoundingBox, to: Inches) {
   (now, scale) = (tab.bounding_box(yard()), F64(frame.width) / picture.width)
-  tab.finger_move(yard(), x + (picture.x - now.x) * scale, y + (picture.y - now.y) * scale)
+  right = ((picture.x - now.x) * scale).round().to_int_clamped()
+  down = ((picture.y - now.y) * scale).round().to_int_clamped()
+  slide(tab, (to.0 + right, to.1 + down))
 }
 
 test "on a scrolled page, a roll is the line that was drawn, though a count comes during the drag" {
@@ -19,13 +24,13 @@ test "on a scrolled page, a roll is the line that was drawn, though a count come
   (width, height) = each((412, 915), (390, 844), (1280, 560))
   tab = open_window(width, height)
   scroll_to_bottom(tab)
-  drag(tab, (100.0, 550.0), (400.0, 550.0))
+  drag(tab, (100, 550), (400, 550))
 
   picture = tab.bounding_box(yard())
-  tab.finger_down(yard(), 100.0, 450.0)
+  touch(tab, (100, 450))
   expect logged_barks(tab).is_empty()
   wait(1.2s)
-  slide_to(tab, picture, 400.0, 450.0)
+  slide_to(tab, picture, (400, 450))
   tab.finger_up()
   wait(1.2s)
   expect logged_barks(tab) == ["0", "0"]
@@ -35,15 +40,15 @@ test "on a scrolled page, a roll is the line that was drawn, though a count come
 test "on a scrolled page, a ring moves by as much as the drag, though it comes to fit the lines" {
   set_time_limit(120s)
   tab = open_window(412, 915)
-  drag(tab, (100.0, 100.0), (400.0, 100.0))
+  drag(tab, (100, 100), (400, 100))
   wait(1.2s)
   tab.click("Mark")
-  drag(tab, (430.0, 250.0), (550.0, 250.0))
+  drag(tab, (430, 250), (550, 250))
   scroll_to_bottom(tab)
 
   picture = tab.bounding_box(yard())
-  tab.finger_down(yard(), 430.0, 250.0)
-  for y in [240.0, 230.0, 220.0, 215.0, 210.0] { slide_to(tab, picture, 430.0, y) }
+  touch(tab, (430, 250))
+  for y in [240, 230, 220, 215, 210] { slide_to(tab, picture, (430, y)) }
   tab.finger_up()
   expect attributes(tab, ".ring", ["transform"]) == "translate(430 210)"
   expect tab.is_visible("Every line fits.")
@@ -57,21 +62,19 @@ test "the yard keeps its place and size from press to release, in any tool, wind
   for tool in ["Roll", "Mark", "Mark", "Walk", "Adjust", "Roll"] {
     // This cart's count comes in the middle of the drag.
     if tool == "Adjust" { tab.click("Walk") } else { tab.click("Roll") }
-    if tool != "Adjust" {
-      drag(tab, (100.0, F64(rng.between(400, 590))), (600.0, 500.0))
-    }
+    if tool != "Adjust" { drag(tab, (100, rng.between(400, 590)), (600, 500)) }
 
     tab.click(tool)
 
-    tab.point_at(yard(), 360.0, 560.0)
+    point_to(tab, (360, 560))
     tab.scroll_by(yard(), 0.0, if rng.chance(0.7) { 2000.0 } else { F64(rng.between(-200, 200)) })
     wait(200ms)
-    tab.point_at(yard(), 360.0, 560.0)
+    point_to(tab, (360, 560))
     (picture, panel) = (tab.bounding_box(yard()), tab.bounding_box(css("aside")))
     tab.pointer_down()
     for _ in 0..5 {
       expect tab.bounding_box(yard()) == picture
-      tab.point_at(yard(), F64(rng.below(720)), F64(rng.between(500, 600)))
+      point_to(tab, (rng.below(720), rng.between(500, 600)))
       wait(250ms)
     }
 

@@ -145,9 +145,9 @@ test "a count that differs doesn't show while aiming, or until the cart has stop
 test "neither the grass nor a pointer that's held over a stake shows that it's there" {
   set_time_limit(240s)
   expect_twins_alike((tab, house) => {
-    roll_across(tab, 250.0)
+    roll_across(tab, 250)
     tab.click("Mark")
-    start_drag(tab, (174.0, 372.0), (175.0, 372.0))
+    start_drag(tab, (174, 372), (175, 372))
     whole_page(tab, house, reads_styles: true, reads_grass: true)
   })
 }
@@ -165,7 +165,7 @@ test "nothing tells the allowance, or whether the walk is within it, before sett
 
     // This drag takes the walk within the first yard's allowance.
     tab.click("Adjust")
-    start_drag(tab, (120.0, 400.0), (280.0, 300.0))
+    start_drag(tab, (120, 400), (280, 300))
     expect shown_length(tab) == "73 ft 6 in"
     signs += whole_page(tab, house)
     tab.press("escape")
@@ -202,7 +202,7 @@ fn roll_and_look(house: HouseNumber, street: Street, lines: [Line]) -> List<Sign
 
   var seen = List<Sign>()
   for rolled in lines {
-    drag(tab, (F64(rolled.from.x), F64(rolled.from.y)), (F64(rolled.to.x), F64(rolled.to.y)))
+    drag(tab, (rolled.from.x, rolled.from.y), (rolled.to.x, rolled.to.y))
 
     // This hears when the barks come, too.
     for _ in 0..28 {

@@ -5,13 +5,13 @@ with test_tabs, Speaker = Ear {}
 
 test "a roll rumbles, and then barks once for each dog, unless the sound is off" {
   tab = open_game()
-  roll_across(tab, 500.0)
+  roll_across(tab, 500)
   expect Speaker.tones.map(tone => tone.from) == [70.0]
-  roll_across(tab, 200.0)
+  roll_across(tab, 200)
   expect Speaker.tones.map(tone => tone.from) == [70.0, 70.0, 330.0, 198.0]
 
   tab.click("Turn sound off")
-  roll_across(tab, 200.0)
+  roll_across(tab, 200)
   expect Speaker.tones.size == 4
 }
 
@@ -36,7 +36,7 @@ test "a dog stops barking while the tab is hidden, and then the walk goes on" {
 test "the second dog barks just after the first, unless the tab is hidden between them" {
   is_hidden = each(false, true)
   tab = open_game("/?street=beagle&house=6")
-  drag(tab, (290.0, 100.0), (290.0, 300.0))
+  drag(tab, (290, 100), (290, 300))
   while Speaker.tones.size == 1 { wait(20ms) }
   if is_hidden { tab.hide() }
   wait(200ms)

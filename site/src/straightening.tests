@@ -1,13 +1,13 @@
 // Adjust's Straighten button. These are all at 41 Terrier Terrace.
 import test_tabs { BrowserTab, css }
 import ./player {
-  adjusting, click_each, drag, finish, handles, open_with_walk, shown_length, start_drag, terrace,
-  walk, yard,
+  Inches, adjusting, click_each, drag, finish, handles, open_with_walk, point_to, shown_length,
+  start_drag, terrace, walk,
 }
 
 with test_tabs
 
-const wobbly_walk: List<(Int, Int)> = [
+const wobbly_walk: List<Inches> = [
   (312, 576), (264, 570), (216, 576), (170, 524), (120, 480), (174, 348), (216, 216), (132, 198),
   (48, 168),
 ]
@@ -53,7 +53,7 @@ test "a press is one step for Undo, and one that drops nothing is none" {
   expect not tab.is_disabled("Redo")
 }
 
-fn expect_press(clicks: [(Int, Int)], length_before: Str, stops: Str, length: Str) {
+fn expect_press(clicks: [Inches], length_before: Str, stops: Str, length: Str) {
   tab = adjusting(clicks)
   expect shown_length(tab) == length_before
   tab.click("Straighten")
@@ -90,7 +90,7 @@ test "a ring keeps the walk from being straightened into it, and a hidden dog do
   set_time_limit(120s)
   tab = open_with_walk(terrace, [(252, 544), (120, 480), (216, 216), (48, 168)])
   tab.click("Mark")
-  drag(tab, (279.0, 454.0), (368.0, 454.0))
+  drag(tab, (279, 454), (368, 454))
   tab.click("Walk")
   tab.click("Adjust")
   saved = tab.stored(:local, "logbook")
@@ -129,13 +129,12 @@ test "a mailbox that's within a foot of a straight leg stays on the walk" {
 test "the short way, dragged, is left with one handle" {
   set_time_limit(120s)
   tab = open_with_walk(terrace, [])
-  corners = [(360.0, 576.0), (216.0, 576.0), (120.0, 480.0), (216.0, 216.0), (48.0, 168.0)]
+  corners = [(360, 576), (216, 576), (120, 480), (216, 216), (48, 168)]
   start_drag(tab, corners[0], corners[0])
   for i in 1..corners.size {
     ((x, y), (to_x, to_y)) = (corners[i - 1], corners[i])
     for step in 1..=10 {
-      part = F64(step) / 10.0
-      tab.point_at(yard(), x + (to_x - x) * part, y + (to_y - y) * part)
+      point_to(tab, (x + (to_x - x) * step / 10, y + (to_y - y) * step / 10))
     }
   }
 

@@ -28,7 +28,7 @@ test "a tab that missed the walk can't take it back for a second try" {
 
   button = each("Roll", "Clear", "Undo", "Set off")
   tab.click(button)
-  if button == "Roll" { roll_across(tab, 500.0) }
+  if button == "Roll" { roll_across(tab, 500) }
   expect tab.is_visible("Biscuit got you!")
   tab.reload()
   expect tab.is_visible("Biscuit got you!")
@@ -47,10 +47,10 @@ test "a tab that missed a change to the walk shows it, and doesn't set off on it
 test "a tab that missed a roll shows it, and doesn't erase it" {
   set_time_limit(120s)
   tab = open_game()
-  while_frozen(tab, other => roll_across(other, 200.0))
-  roll_across(tab, 500.0)
+  while_frozen(tab, other => roll_across(other, 200))
+  roll_across(tab, 500)
   expect logged_barks(tab) == ["1"]
-  roll_across(tab, 500.0)
+  roll_across(tab, 500)
   expect logged_barks(tab) == ["1", "0"]
   tab.reload()
   expect logged_barks(tab) == ["1", "0"]
@@ -59,10 +59,10 @@ test "a tab that missed a roll shows it, and doesn't erase it" {
 test "tabs that play different yards at once each keep their own rolls and dogs" {
   set_time_limit(120s)
   (first, second) = (open_game(), open_game("/?street=beagle&house=6"))
-  start_drag(first, (100.0, 450.0), (300.0, 450.0))
-  drag(second, (290.0, 100.0), (290.0, 300.0))
+  start_drag(first, (100, 450), (300, 450))
+  drag(second, (290, 100), (290, 300))
   first.pointer_up()
-  drag(second, (100.0, 450.0), (300.0, 450.0))
+  drag(second, (100, 450), (300, 450))
   wait(1.2s)
   expect logged_barks(first) == ["0"] and logged_barks(second) == ["2", "1"]
 
@@ -81,11 +81,11 @@ test "the page says so for just as long as a reload would lose moves" {
   set_time_limit(120s)
   (tab, other) = (open_game(), open_game("/?street=beagle&house=6"))
   tab.set_storage_full(true)
-  roll_across(tab, 400.0)
+  roll_across(tab, 400)
   tab.click("Dismiss")
   tab.set_storage_full(false)
-  if each(false, true) { roll_across(other, 200.0) }
-  roll_across(tab, 200.0)
+  if each(false, true) { roll_across(other, 200) }
+  roll_across(tab, 200)
 
   is_warned = tab.has_text(css("body"), "aren't being saved")
   tab.reload()

@@ -1,5 +1,8 @@
 import test_tabs { css, wait }
-import ./player { draw_rash_walk, draw_safe_walk, finish, logged_barks, open_game, roll_across }
+import ./player {
+  busiest_logbook, drag, draw_rash_walk, draw_safe_walk, finish, logged_barks, open_game,
+  roll_across,
+}
 
 with test_tabs
 
@@ -8,11 +11,11 @@ test "a link opens its own yard" {
   tab = open_game("/?street=beagle&house=2")
   expect tab.is_visible("2 Beagle Row")
     and tab.is_visible("Beware of 2 dogs, on 7 to 12 ft of rope.")
-  player.drag(tab, (167.0, 393.0), (443.0, 134.0))
+  drag(tab, (167, 393), (443, 134))
   wait(1.2s)
   expect tab.texts(css(".shout")) == ["Woof! Woof!"]
-  roll_across(tab, 250.0)
-  roll_across(tab, 100.0)
+  roll_across(tab, 250)
+  roll_across(tab, 100)
   expect logged_barks(tab) == ["2", "0", "1"]
 }
 
@@ -29,7 +32,7 @@ test "the link that's copied names the yard" {
 
 test "a yard that's left half done is found again by Back, or from the list of streets" {
   tab = open_game()
-  roll_across(tab, 200.0)
+  roll_across(tab, 200)
   draw_rash_walk(tab)
   tab.click("Streets")
   tab.click("New yard on Mastiff Hill")
@@ -47,7 +50,7 @@ test "a yard that's left half done is found again by Back, or from the list of s
 
 test "Undo in a yard that's only been looked at doesn't hide the one that's half done" {
   tab = open_game()
-  roll_across(tab, 200.0)
+  roll_across(tab, 200)
   tab.visit("/?street=puppy&house=4")
   tab.press("ctrl+z")
   tab.click("Streets")
@@ -75,7 +78,7 @@ test "a carrier who's caught is offered another yard on the same street" {
 
 test "the next yard starts with the cart, and ends with its own walk on show" {
   tab = open_game()
-  tab.store(:local, "logbook", player.busiest_logbook())
+  tab.store(:local, "logbook", busiest_logbook())
   draw_rash_walk(tab)
   finish(tab)
   tab.click("A safe route")

@@ -1,7 +1,7 @@
 import test_tabs { BrowserTab, css, wait }
 import ./player {
-  click_at, drag, ends, finish, open_game, open_with_walk, shown_length, start_drag, terrace, walk,
-  yard,
+  click_at, click_each, drag, draw_rash_walk, ends, finish, open_game, open_with_walk, point_to,
+  shown_length, start_drag, terrace, walk, yard,
 }
 import ./picture/frame
 import ./rules/geometry { Point }
@@ -14,8 +14,8 @@ test "clicks lay a walk from the gate, which stops at the mailboxes that it come
   tab = open_game()
   tab.click("Walk")
   expect tab.is_visible("2 mailboxes to go.")
-  click_at(tab, 680.0, 400.0)
-  click_at(tab, 630.0, 130.0)
+  click_at(tab, (680, 400))
+  click_at(tab, (630, 130))
   expect walk(tab) == "360,576 680,400 624,144" and tab.is_visible("1 mailbox to go.")
   expect tab.attribute(css(".mailbox.is-on_walk"), "transform") == "translate(624 144)"
 
@@ -29,8 +29,8 @@ test "clicks lay a walk from the gate, which stops at the mailboxes that it come
 test "a click on the box of a mailbox counts, though it stands above its stone" {
   tab = open_game()
   tab.click("Walk")
-  click_at(tab, 100.0, 40.0)
-  click_at(tab, 264.0, 40.0)
+  click_at(tab, (100, 40))
+  click_at(tab, (264, 40))
   expect walk(tab) == "360,576 100,40 264,72"
 }
 
@@ -50,7 +50,7 @@ test "a click on a mailbox's flag counts, and so does one on top of its box on a
   tab.resize(width, 800)
   tab.click("Walk")
   (top_left, bottom_right) = extents(tab, ".mailbox {part}")[1]
-  click_at(tab, F64(top_left.x + bottom_right.x) / 2.0, F64(top_left.y + 3))
+  click_at(tab, ((top_left.x + bottom_right.x) / 2, top_left.y + 3))
   expect walk(tab) == "360,576 264,72"
 }
 
@@ -68,8 +68,8 @@ test "all of a mailbox's drawing means the mailbox, at any size of window" {
 test "a drag lays a winding walk, and is undone as one step" {
   tab = open_game()
   tab.click("Walk")
-  start_drag(tab, (360.0, 576.0), (200.0, 500.0))
-  tab.point_at(yard(), 100.0, 300.0)
+  start_drag(tab, (360, 576), (200, 500))
+  point_to(tab, (100, 300))
   tab.pointer_up()
   expect walk(tab) == "360,576 200,500 100,300"
   tab.click("Undo")
@@ -79,20 +79,20 @@ test "a drag lays a winding walk, and is undone as one step" {
 test "the leg that crosses one of the player's own rings is picked out" {
   tab = open_game()
   tab.click("Mark")
-  drag(tab, (200.0, 300.0), (300.0, 300.0))
+  drag(tab, (200, 300), (300, 300))
   tab.click("Draw the walk")
-  click_at(tab, 360.0, 300.0)
+  click_at(tab, (360, 300))
   expect not tab.is_visible("The red stretch goes through one of your rings.")
-  click_at(tab, 50.0, 300.0)
+  click_at(tab, (50, 300))
   expect tab.is_visible("The red stretch goes through one of your rings.")
   expect ends(tab, ".risky") == "360 300 50 300"
 }
 
 test "a double click on the way to the Walk tool doesn't set off" {
   tab = open_game()
-  player.draw_rash_walk(tab)
+  draw_rash_walk(tab)
   tab.click("Mark")
-  click_at(tab, 100.0, 100.0)
+  click_at(tab, (100, 100))
   tab.double_click("Draw the walk")
   expect tab.is_visible("Set off")
 }
@@ -102,10 +102,7 @@ test "a corner of the safe route that's just above a mailbox stays where it's cl
   tab = open_game("/?street=puppy&house=740")
   tab.resize(each(1280, 390), 800)
   tab.click("Walk")
-  for (x, y) in [(504.0, 240.0), (504.0, 96.0), (240.0, 96.0), (240.0, 144.0)] {
-    click_at(tab, x, y)
-  }
-
+  click_each(tab, [(504, 240), (504, 96), (240, 96), (240, 144)])
   expect walk(tab) == "360,576 504,240 504,96 240,96 240,144"
   finish(tab)
   expect tab.is_visible("The mail got through!")
@@ -113,12 +110,12 @@ test "a corner of the safe route that's just above a mailbox stays where it's cl
 
 test "a line that the cart found safe is safe to walk, though it passes a mailbox" {
   tab = open_game()
-  drag(tab, (360.0, 576.0), (228.0, 0.0))
+  drag(tab, (360, 576), (228, 0))
   wait(1.2s)
   expect tab.is_visible("Roll 1: silence. That line is safe.")
 
   tab.click("Walk")
-  for (x, y) in [(228.0, 0.0), (560.0, 15.0), (624.0, 144.0)] { click_at(tab, x, y) }
+  click_each(tab, [(228, 0), (560, 15), (624, 144)])
   finish(tab)
   expect tab.texts(css(".report h3")) == ["The mail got through!"]
 }
@@ -126,7 +123,7 @@ test "a line that the cart found safe is safe to walk, though it passes a mailbo
 test "a ring that is started on a mailbox stays where it was clicked" {
   tab = open_game()
   tab.click("Mark")
-  click_at(tab, 264.0, 40.0)
+  click_at(tab, (264, 40))
   expect tab.attribute(css(".ring"), "transform") == "translate(264 40)"
 }
 
@@ -139,15 +136,15 @@ test "the length counts the steps aside to a mailbox" {
 test "the length keeps up with a drag, and goes back if that's canceled or undone" {
   tab = open_with_walk(terrace, [])
   expect shown_length(tab) == "0 in"
-  start_drag(tab, (360.0, 500.0), (360.0, 400.0))
+  start_drag(tab, (360, 500), (360, 400))
   expect shown_length(tab) == "14 ft 8 in"
-  tab.point_at(yard(), 390.0, 360.0)
+  point_to(tab, (390, 360))
   expect shown_length(tab) == "18 ft 10 in"
   tab.press("escape")
   tab.pointer_up()
   expect shown_length(tab) == "0 in"
 
-  click_at(tab, 216.0, 576.0)
+  click_at(tab, (216, 576))
   expect shown_length(tab) == "12 ft 0 in"
   tab.click("Undo")
   expect shown_length(tab) == "0 in"
