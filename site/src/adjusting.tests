@@ -1,16 +1,13 @@
 // The Walk tool's Adjust mode. These are all at 41 Terrier Terrace.
 import test_tabs { BrowserTab, css }
 import ./player {
-  Inches, adjusting, attributes, click_at, drag, ends, finger_drag, finish, handles, open_with_walk,
-  point_to, shown_length, start_drag, terrace, touch, walk, yard,
+  adjusting, attributes, click_at, drag, ends, finger_drag, finish, handles, open_with_walk,
+  point_to, press_keys, short_walk, shown_length, start_drag, straight_walk, terrace, touch, walk,
 }
 
 with test_tabs
 
-const straight_walk: List<Inches> = [(120, 480), (216, 216), (48, 168)]
-const short_walk: List<Inches> = [(216, 576), (120, 480), (216, 216), (48, 168)]
-
-// Both of those end like this.
+// The straight walk and the short one both end like this.
 const round = "120,480 216,216 48,168"
 
 fn mode(tab: BrowserTab) -> List<Text> { tab.texts(css(".modes [aria-pressed=true]")) }
@@ -98,10 +95,6 @@ test "a finger bends a leg and removes a corner, and an interrupted touch does n
   touch(tab, (210, 570))
   tab.finger_up()
   expect walk(tab) == "360,576 {round}"
-}
-
-fn press_keys(tab: BrowserTab, keys: Str) {
-  for key in keys.split(' ') { tab.press_in(yard(), key) }
 }
 
 // The cursor starts at (360, 300), and each arrow moves it by a foot.

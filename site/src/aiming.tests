@@ -2,7 +2,7 @@
 // so that it shares no geometry with the rules.
 import random { Rng }
 import test_tabs { BrowserTab, css }
-import ./player { Inches, attributes, click_at, drag, ends, open_game, point_to, start_drag }
+import ./player { Inches, attributes, click_at, drag, ends, open_game, point_to, start_drag, walk }
 
 with test_tabs
 
@@ -93,5 +93,5 @@ test "for a ring or a walk, a point on the sidewalk means the nearest one on the
 
   tab.click("Walk")
   drag(tab, (-30, 500), (100, 630))
-  expect attributes(tab, ".swath", ["points"]) == "360,576 0,500 100,600"
+  expect walk(tab) == "360,576 0,500 100,600"
 }

@@ -2,7 +2,8 @@
 import json
 import test_tabs { BrowserTab, css, wait }
 import ./player {
-  Inches, click_each, finish, open_game, open_with_walk, reported_lengths, shown_length, terrace,
+  Inches, draw_walk, finish, open_game, open_with_walk, reported_lengths, short_walk, shown_length,
+  terrace,
 }
 import ./rules/logbook { Entry, Logbook }
 import ./rules/samples { dog_at, line }
@@ -12,8 +13,6 @@ import ./rules/street { Address }
 with test_tabs
 
 // At 41 Terrier Terrace, whose allowance is 66 ft 4 in.
-const short_walk: List<Inches> = [(216, 576), (120, 480), (216, 216), (48, 168)]
-
 const long_walk: List<Inches> = [
   (360, 600), (0, 600), (0, 480), (120, 480), (0, 480), (0, 168), (48, 168), (216, 216),
 ]
@@ -55,8 +54,7 @@ fn finish_survey(rolls: Size, clicks: [Inches]) -> BrowserTab {
 
   tab = open_game(terrace)
   tab.store(:local, "logbook", json.encode(Logbook { entries: [entry] }))
-  tab.click("Walk")
-  click_each(tab, clicks)
+  draw_walk(tab, clicks)
   finish(tab)
   tab
 }

@@ -1,5 +1,5 @@
 import test_tabs { css, wait }
-import ./player { attributes, click_at, draw_rash_walk, draw_safe_walk, open_game }
+import ./player { attributes, click_at, draw_rash_walk, draw_walk, open_game, safe_walk, walk }
 
 with test_tabs
 
@@ -7,7 +7,7 @@ test "the dog isn't on the page until the carrier sets off, with a walk to every
   tab = open_game()
   tab.click("Walk")
   expect tab.is_disabled("Set off")
-  draw_safe_walk(tab)
+  draw_walk(tab, safe_walk)
   expect tab.count(css("#yard .patch, #yard .hound")) == 0
   tab.click("Set off")
   expect attributes(tab, "#yard .patch", ["cx", "cy", "r"]) == "431 192 146"
@@ -16,7 +16,7 @@ test "the dog isn't on the page until the carrier sets off, with a walk to every
 
 test "letters are delivered as the carrier gets to them, and then all the grass is mown" {
   tab = open_game()
-  draw_safe_walk(tab)
+  draw_walk(tab, safe_walk)
   tab.click("Set off")
   wait(1s)
   expect tab.count(css(".is-delivered")) == 0
@@ -34,5 +34,5 @@ test "a walk through the circle ends at the dog, and can't then be redrawn" {
   tab.click("Skip to the end")
   expect tab.count(css(".carrier.caught")) == 1 and tab.count(css(".is-delivered")) == 1
   click_at(tab, (100, 100))
-  expect attributes(tab, ".swath", ["points"]) == "360,576 200,300 264,72 624,144"
+  expect walk(tab) == "360,576 200,300 264,72 624,144"
 }

@@ -1,18 +1,13 @@
 import test_tabs { BrowserTab, css, wait }
 import ./player {
-  attributes, click_at, drag, ends, logged_barks, open_game, point_to, start_drag, yard,
+  attributes, click_at, drag, ends, logged_barks, open_game, point_to, press_keys, start_drag, walk,
 }
 
 with test_tabs
 
-fn press_times(tab: BrowserTab, key: Str, times: Int) {
-  for _ in 0..times { tab.press_in(yard(), key) }
-}
-
 test "each tool can be used without a pointer" {
   tab = open_game()
-  tab.press_in(yard(), "enter")
-  press_times(tab, "left", 3)
+  press_keys(tab, "enter left left left")
   expect attributes(tab, ".cursor", ["transform"]) == "translate(324 300)"
   tab.press("enter")
   wait(2s)
@@ -20,7 +15,7 @@ test "each tool can be used without a pointer" {
 
   tab.press("2")
   tab.press("space")
-  press_times(tab, "down", 5)
+  press_keys(tab, "down ".repeat(5))
   tab.press("shift+up")
   tab.press("space")
   expect tab.texts(css(".rings li")) == ["A: 4 ft 10 in"]
@@ -29,9 +24,9 @@ test "each tool can be used without a pointer" {
   tab.press("right")
   tab.press("enter")
   tab.press("ctrl+z")
-  expect attributes(tab, ".swath", ["points"]) == "360,576"
+  expect walk(tab) == "360,576"
   tab.press("ctrl+shift+z")
-  expect attributes(tab, ".swath", ["points"]) == "360,576 336,358"
+  expect walk(tab) == "360,576 336,358"
 }
 
 test "undoing the ring that's being dragged ends the drag" {
@@ -47,7 +42,7 @@ test "undoing the ring that's being dragged ends the drag" {
 test "a ring that's left half drawn is dropped when the focus leaves the yard" {
   tab = open_game()
   tab.press("2")
-  tab.press_in(yard(), "enter")
+  press_keys(tab, "enter")
   expect tab.count(css(".ring")) == 1
   tab.focus("Streets")
   expect tab.count(css(".ring")) == 0
@@ -57,11 +52,10 @@ test "a ring that's left half drawn is dropped when the focus leaves the yard" {
 test "Enter on the box of a mailbox stops at the mailbox, and not behind it" {
   tab = open_game("/?street=beagle&house=59")
   tab.press("3")
-  press_times(tab, "left", 12)
-  press_times(tab, "up", 6)
+  press_keys(tab, "left ".repeat(12) + "up ".repeat(6))
   expect attributes(tab, ".cursor", ["transform"]) == "translate(216 228)"
   tab.press("enter")
-  expect attributes(tab, ".swath", ["points"]) == "360,576 216,264"
+  expect walk(tab) == "360,576 216,264"
 }
 
 // The cursor starts at (360, 300), and these strokes take it over a mailbox at (432, 336).
@@ -74,10 +68,8 @@ test "the keys make the same moves as a pointer, with every tool, on and around 
 
   var from = (360, 300)
   for (right, down) in [(5, 0), (3, 0), (-2, 1), (0, 3)] {
-    by_keys.press_in(yard(), "enter")
-    press_times(by_keys, if right < 0 { "left" } else { "right" }, right.abs())
-    press_times(by_keys, "down", down)
-    by_keys.press("enter")
+    across = if right < 0 { "left " } else { "right " }
+    press_keys(by_keys, "enter {across.repeat(right.abs())}{"down ".repeat(down)}enter")
 
     to = (from.0 + 12 * right, from.1 + 12 * down)
     drag(by_pointer, from, to)
@@ -91,10 +83,9 @@ test "the keys make the same moves as a pointer, with every tool, on and around 
 test "the keys begin a line at the fence, when the pointer was left on the sidewalk" {
   tab = open_game()
   point_to(tab, (-30, 100))
-  tab.press_in(yard(), "enter")
+  press_keys(tab, "enter")
   expect attributes(tab, ".cursor", ["transform"]) == "translate(0 100)"
-  press_times(tab, "right", 3)
-  press_times(tab, "down", 3)
+  press_keys(tab, "right right right down down down")
   expect ends(tab, ".aim") == "0 100 500 600"
 }
 

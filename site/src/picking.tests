@@ -1,7 +1,7 @@
 // A count in the log picks out its line and its badge.
 import test_tabs { BrowserTab, css, wait }
 import ./player {
-  attributes, drag, draw_safe_walk, ends, finger_drag, open_game, roll_across, yard,
+  attributes, drag, draw_walk, ends, finger_drag, open_game, roll_across, safe_walk, yard,
 }
 
 with test_tabs
@@ -88,7 +88,7 @@ test "nothing stays picked in another yard" {
 test "a double tap on a count doesn't set off, though the page scrolls under it" {
   set_time_limit(120s)
   tab = rolled_thrice()
-  draw_safe_walk(tab)
+  draw_walk(tab, safe_walk)
 
   // At this height, showing the yard puts the button just where the count was.
   tab.resize(360, 600)

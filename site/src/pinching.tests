@@ -2,7 +2,8 @@
 import random { Rng }
 import test_tabs { BrowserTab, css, wait }
 import ./player {
-  Inches, click_at, click_each, ends, finger_drag, open_window, safe_walk, slide, touch, walk,
+  Inches, click_at, click_each, draw_walk, ends, finger_drag, open_game, safe_walk, slide, touch,
+  walk, walk_by,
 }
 
 with test_tabs
@@ -19,7 +20,7 @@ fn pinch(tab: BrowserTab, at: Inches, first_to_lift: Int) {
 
 test "a pinch spends no roll, and one finger can then roll" {
   set_time_limit(120s)
-  tab = open_window(390, 844)
+  tab = open_game(width: 390, height: 844)
   pinch(tab, (330, 280), each(1, 2))
   expect tab.is_visible("0 of 15 rolls")
   finger_drag(tab, (100, 550), (400, 550))
@@ -30,7 +31,7 @@ test "a pinch spends no roll, and one finger can then roll" {
 test "a pinch leaves no ring and no stop, and moves no corner" {
   set_time_limit(120s)
   first_to_lift = each(1, 2)
-  tab = open_window(390, 844)
+  tab = open_game(width: 390, height: 844)
   for tool in ["Mark", "Walk"] {
     tab.click(tool)
     pinch(tab, (330, 280), first_to_lift)
@@ -40,7 +41,7 @@ test "a pinch leaves no ring and no stop, and moves no corner" {
   click_each(tab, safe_walk)
   tab.click("Adjust")
   pinch(tab, (640, 330), first_to_lift)
-  expect walk(tab) == "360,576 640,330 624,144 560,15 320,15 264,72"
+  expect walk(tab) == walk_by(safe_walk)
 }
 
 // The first finger takes the safe walk's first corner, and may drag it. Then up to three land,
@@ -74,16 +75,15 @@ fn fumble(tab: BrowserTab, edit rng: Rng, check: fn()) {
   for last in down { tab.finger_up(finger: last) }
 }
 
-fn drawing(tab: BrowserTab) -> (Text?, Int) {
+fn drawing(tab: BrowserTab) -> (Text, Int) {
   (walk(tab), tab.count(css(".ring, .pivot, .aim, .wake, .track")))
 }
 
 test "no gesture of several fingers draws or saves anything, and one finger then works again" {
   set_time_limit(240s)
   (seed, tool) = each((1, "Roll"), (2, "Mark"), (3, "Draw"), (4, "Adjust"))
-  tab = open_window(390, 844)
-  tab.click("Walk")
-  click_each(tab, safe_walk)
+  tab = open_game(width: 390, height: 844)
+  draw_walk(tab, safe_walk)
   tab.click(tool)
   (drawn, saved) = (drawing(tab), tab.stored(:local, "logbook"))
 

@@ -2,19 +2,17 @@
 import random
 import test_tabs { BoundingBox, BrowserTab, css, wait }
 import ./player {
-  click_at, click_each, drag, finish, open_window, roll_across, safe_walk, scroll_to_bottom, walk,
+  click_at, click_each, drag, draw_walk, finish, open_game, roll_across, safe_walk,
+  scroll_to_bottom, walk, walk_by,
 }
 
 with test_tabs
 
-const safe_stops = "360,576 640,330 624,144 560,15 320,15 264,72"
-
 fn with_ring_and_walk(width: Int, height: Int) -> BrowserTab {
-  tab = open_window(width, height)
+  tab = open_game(width: width, height: height)
   tab.click("Mark")
   drag(tab, (431, 192), (577, 192))
-  tab.click("Walk")
-  click_each(tab, safe_walk)
+  draw_walk(tab, safe_walk)
   tab
 }
 
@@ -51,7 +49,7 @@ test "two taps on Undo take back two stray stops, and one press then sets off" {
   press_at(tab, spot, true)
   wait(700ms)
   press_at(tab, spot, true)
-  expect not has_set_off(tab) and walk(tab) == safe_stops
+  expect not has_set_off(tab) and walk(tab) == walk_by(safe_walk)
 
   finish(tab)
   expect tab.count(css(".stamp.earned")) == 4
@@ -65,7 +63,7 @@ test "a slow second click on the way to the Walk tool doesn't set off" {
   press_at(tab, spot, false)
   wait(700ms)
   press_at(tab, spot, false)
-  expect not has_set_off(tab) and walk(tab) == safe_stops
+  expect not has_set_off(tab) and walk(tab) == walk_by(safe_walk)
   expect tab.is_enabled("Set off")
 }
 
@@ -155,7 +153,7 @@ test "no button sets off when it's pressed twice within two seconds" {
 test "Undo and Redo stay where they are, whatever they take back or bring back" {
   set_time_limit(240s)
   (width, height) = each((320, 700), (390, 844), (1280, 560))
-  tab = open_window(width, height, address: "/?street=beagle&house=6")
+  tab = open_game("/?street=beagle&house=6", width: width, height: height)
   roll_across(tab, 400)
   var rng = random.new(width)
   for tool in ["Mark", "Walk", "Mark", "Walk"] {

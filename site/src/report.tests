@@ -1,7 +1,7 @@
 import test_tabs { css }
 import ./player {
-  attributes, drag, draw_rash_walk, draw_safe_walk, ends, finish, open_game, open_with_walk,
-  reported_lengths, roll_across, shown_length, terrace,
+  attributes, drag, draw_rash_walk, draw_walk, ends, finish, open_game, open_with_walk,
+  reported_lengths, roll_across, safe_walk, shown_length, straight_walk, terrace,
 }
 
 with test_tabs
@@ -11,7 +11,7 @@ test "a perfect visit earns every stamp" {
   roll_across(tab, 200)
   tab.click("Mark")
   drag(tab, (420, 200), (560, 200))
-  draw_safe_walk(tab)
+  draw_walk(tab, safe_walk)
   finish(tab)
   expect tab.is_visible("Special delivery!")
     and tab.is_visible("2 of 2 letters delivered. 1 roll, par 10.")
@@ -27,7 +27,7 @@ test "a safe walk past a dog that was marked in the wrong place earns just the w
   tab = open_game()
   tab.click("Mark")
   drag(tab, (380, 200), (520, 200))
-  draw_safe_walk(tab)
+  draw_walk(tab, safe_walk)
   finish(tab)
   expect tab.is_visible("The mail got through!")
   expect attributes(tab, ".ring", ["transform"]) == "translate(380 200)"
@@ -49,7 +49,7 @@ test "a carrier who's caught is told by whom, and can see the route that was the
 }
 
 test "the report gives the whole walk's length and the allowance, even after a bite" {
-  tab = open_with_walk(terrace, [(120, 480), (216, 216), (48, 168)])
+  tab = open_with_walk(terrace, straight_walk)
   expect shown_length(tab) == "59 ft 6 in"
   finish(tab)
   expect tab.has_text(css(".report h3"), "got you!") and tab.count(css(".stamp.earned")) == 0

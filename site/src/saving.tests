@@ -1,6 +1,7 @@
 import test_tabs { BrowserTab, css, open_blank_tab }
 import ./player {
-  attributes, click_at, drag, draw_rash_walk, finish, logged_barks, open_game, roll_across, yard,
+  attributes, click_at, drag, draw_rash_walk, finish, logged_barks, open_game, press_keys,
+  roll_across,
 }
 
 with test_tabs
@@ -68,7 +69,7 @@ test "nothing is saved by a key or a click that leaves the visit as it was" {
   before = tab.stored(:local, "logbook")
 
   for key in ["2", "3", "1", "left", "escape", "ctrl+z", "ctrl+shift+z"] {
-    tab.press_in(yard(), key)
+    press_keys(tab, key)
     if progress == :finished { click_at(tab, (100, 100)) }
     expect tab.stored(:local, "logbook") == before
   }

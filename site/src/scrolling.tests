@@ -4,8 +4,8 @@ import random
 import test_tabs { BoundingBox, BrowserTab, css, wait }
 import ./picture/frame
 import ./player {
-  Inches, attributes, drag, ends, logged_barks, open_window, point_to, scroll_to_bottom, slide,
-  touch, yard,
+  Inches, attributes, drag, ends, logged_barks, open_game, point_to, scroll_to_bottom, slide, touch,
+  yard,
 }
 
 with test_tabs
@@ -22,7 +22,7 @@ fn slide_to(tab: BrowserTab, picture: BoundingBox, to: Inches) {
 test "on a scrolled page, a roll is the line that was drawn, though a count comes during the drag" {
   set_time_limit(120s)
   (width, height) = each((412, 915), (390, 844), (1280, 560))
-  tab = open_window(width, height)
+  tab = open_game(width: width, height: height)
   scroll_to_bottom(tab)
   drag(tab, (100, 550), (400, 550))
 
@@ -39,7 +39,7 @@ test "on a scrolled page, a roll is the line that was drawn, though a count come
 
 test "on a scrolled page, a ring moves by as much as the drag, though it comes to fit the lines" {
   set_time_limit(120s)
-  tab = open_window(412, 915)
+  tab = open_game(width: 412, height: 915)
   drag(tab, (100, 100), (400, 100))
   wait(1.2s)
   tab.click("Mark")
@@ -57,7 +57,7 @@ test "on a scrolled page, a ring moves by as much as the drag, though it comes t
 test "the yard keeps its place and size from press to release, in any tool, window and scroll" {
   set_time_limit(240s)
   (width, height) = each((360, 800), (412, 915), (844, 390), (1280, 560))
-  tab = open_window(width, height, address: "/?street=beagle&house=6")
+  tab = open_game("/?street=beagle&house=6", width: width, height: height)
   var rng = random.new(width), panel_changes = 0
   for tool in ["Roll", "Mark", "Mark", "Walk", "Adjust", "Roll"] {
     // This cart's count comes in the middle of the drag.

@@ -3,8 +3,8 @@
 import random
 import test_tabs { BrowserTab, css, wait }
 import ./player {
-  Ear, attributes, click_each, drag, finish, logged_barks, open_game, reported_lengths, roll_across,
-  shown_length, start_drag,
+  Ear, attributes, drag, draw_walk, finish, logged_barks, open_game, press_keys, reported_lengths,
+  roll_across, shown_length, start_drag, walk,
 }
 import ./rules/geometry { Line }
 import ./rules/samples { line }
@@ -44,7 +44,7 @@ fn list_elements(tab: BrowserTab, path: Str, names: [Text], reads_grass: Bool) -
 type Sign = shown(Text) | sounded(Tone) | tones_so_far(Size)
 
 // All that's on the page, in the logbook or has been heard, apart from the house's number. The
-// grass is slow to read, and styles need Chromium, so those have to be asked for.
+// grass and the styles are read only if they're asked for, since that takes longer.
 fn whole_page(
   tab: BrowserTab,
   house: Int,
@@ -77,10 +77,6 @@ fn expect_twins_alike(play: fn(BrowserTab, Int) -> List<Sign>) {
   expect_same(seen[0], seen[1])
 }
 
-fn press_keys(tab: BrowserTab, keys: Str) {
-  for key in keys.split(' ') { tab.press_in(player.yard(), key) }
-}
-
 test "barks and hunches are the same in two yards whose counts agree" {
   set_time_limit(240s)
   expect_twins_alike((tab, house) => {
@@ -105,7 +101,7 @@ test "nothing shows whether a ring is right or a walk is safe, before setting of
 
     // This walk is safe from the first dog, and not from the second.
     press_keys(tab, "3 {"right ".repeat(7)}enter {"up ".repeat(11)}enter {"left ".repeat(22)}enter")
-    expect attributes(tab, ".swath", ["points"]) == "360,576 312,204 312,72 264,72 48,72"
+    expect walk(tab) == "360,576 312,204 312,72 264,72 48,72"
 
     // The list of streets would show a stamp that was counted too soon.
     tab.click("Streets")
@@ -117,11 +113,10 @@ test "a walk is straightened alike, whether or not that takes it into a dog's ci
   set_time_limit(240s)
   expect_twins_alike((tab, house) => {
     // The corner keeps this walk clear of the second dog. The first can't reach it either way.
-    tab.click("Walk")
-    click_each(tab, [(326, 198), (300, 72)])
+    draw_walk(tab, [(326, 198), (300, 72)])
     tab.click("Adjust")
     tab.click("Straighten")
-    expect attributes(tab, ".swath", ["points"]) == "360,576 300,72"
+    expect walk(tab) == "360,576 300,72"
     expect count_barks(dogs_at(house, :puppy), line(360, 576, 300, 72))
       == if house == twin_houses.0 { 0 } else { 1 }
     whole_page(tab, house)
@@ -158,8 +153,7 @@ test "nothing tells the allowance, or whether the walk is within it, before sett
   seen = [(197, "76 ft 0 in"), (809, "127 ft 2 in")].map(((house, allowance)) => {
     Speaker.tones.clear()
     tab = open_game("/?street=puppy&house={house}", browser: "house {house}")
-    tab.click("Walk")
-    click_each(tab, [(120, 400), (264, 72), (300, 20), (540, 20), (576, 72)])
+    draw_walk(tab, [(120, 400), (264, 72), (300, 20), (540, 20), (576, 72)])
     expect shown_length(tab) == "85 ft 2 in"
     var signs = whole_page(tab, house, reads_styles: true)
 

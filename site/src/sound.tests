@@ -1,5 +1,5 @@
 import test_tabs { becomes_true, wait }
-import ./player { Ear, click_each, drag, open_game, roll_across, safe_walk }
+import ./player { Ear, drag, draw_walk, open_game, roll_across, safe_walk }
 
 with test_tabs, Speaker = Ear {}
 
@@ -18,8 +18,7 @@ test "a roll rumbles, and then barks once for each dog, unless the sound is off"
 test "a dog stops barking while the tab is hidden, and then the walk goes on" {
   set_time_limit(120s)
   tab = open_game()
-  tab.click("Walk")
-  click_each(tab, safe_walk)
+  draw_walk(tab, safe_walk)
   tab.click("Set off")
   expect becomes_true(3s, () => Speaker.tones.any(tone => tone.from == 330.0))
 

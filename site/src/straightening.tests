@@ -1,8 +1,8 @@
 // Adjust's Straighten button. These are all at 41 Terrier Terrace.
 import test_tabs { BrowserTab, css }
 import ./player {
-  Inches, adjusting, click_each, drag, finish, handles, open_with_walk, point_to, shown_length,
-  start_drag, terrace, walk,
+  Inches, adjusting, click_each, drag, finish, handles, open_with_walk, point_to, short_walk,
+  shown_length, start_drag, straight_walk, terrace, walk, walk_by,
 }
 
 with test_tabs
@@ -12,25 +12,22 @@ const wobbly_walk: List<Inches> = [
   (48, 168),
 ]
 
-const nine_stops = "312,576 264,570 216,576 170,524 120,480 174,348 216,216 132,198 48,168"
-const four_stops = "216,576 120,480 216,216 48,168"
-
-fn expect_walk(tab: BrowserTab, stops: Str, length: Str) {
-  expect walk(tab) == "360,576 {stops}" and shown_length(tab) == length
+fn expect_walk(tab: BrowserTab, stops: [Inches], length: Str) {
+  expect walk(tab) == walk_by(stops) and shown_length(tab) == length
 }
 
 test "the length and the handles follow a press, and the saved walk earns Express" {
   set_time_limit(120s)
   tab = adjusting(wobbly_walk)
-  expect_walk(tab, nine_stops, "61 ft 5 in")
+  expect_walk(tab, wobbly_walk, "61 ft 5 in")
   expect handles(tab).size == 6
   tab.click("Straighten")
-  expect_walk(tab, four_stops, "61 ft 4 in")
+  expect_walk(tab, short_walk, "61 ft 4 in")
   expect handles(tab) == ["216 576"]
 
   tab.reload()
   tab.click("Walk")
-  expect_walk(tab, four_stops, "61 ft 4 in")
+  expect_walk(tab, short_walk, "61 ft 4 in")
   finish(tab)
   expect tab.texts(css(".stamp.earned")) == ["Walked unbitten", "Express"]
   expect not tab.is_visible("Straighten")
@@ -42,9 +39,9 @@ test "a press is one step for Undo, and one that drops nothing is none" {
   tab.click("Straighten")
   tab.click("Straighten")
   tab.click("Undo")
-  expect_walk(tab, nine_stops, "61 ft 5 in")
+  expect_walk(tab, wobbly_walk, "61 ft 5 in")
   tab.click("Redo")
-  expect_walk(tab, four_stops, "61 ft 4 in")
+  expect_walk(tab, short_walk, "61 ft 4 in")
 
   // Nor does it lose a step that could be redone.
   tab.click("Clear")
@@ -53,7 +50,7 @@ test "a press is one step for Undo, and one that drops nothing is none" {
   expect not tab.is_disabled("Redo")
 }
 
-fn expect_press(clicks: [Inches], length_before: Str, stops: Str, length: Str) {
+fn expect_press(clicks: [Inches], length_before: Str, stops: [Inches], length: Str) {
   tab = adjusting(clicks)
   expect shown_length(tab) == length_before
   tab.click("Straighten")
@@ -62,28 +59,28 @@ fn expect_press(clicks: [Inches], length_before: Str, stops: Str, length: Str) {
 
 test "a stop that's exactly a foot from the leg is dropped" {
   set_time_limit(120s)
-  expect_press([(372, 476), (360, 376)], "16 ft 10 in", "360,376", "16 ft 8 in")
+  expect_press([(372, 476), (360, 376)], "16 ft 10 in", [(360, 376)], "16 ft 8 in")
 }
 
 test "a stop that's an inch further stays" {
   set_time_limit(120s)
-  expect_press([(373, 476), (360, 376)], "16 ft 10 in", "373,476 360,376", "16 ft 10 in")
+  expect_press([(373, 476), (360, 376)], "16 ft 10 in", [(373, 476), (360, 376)], "16 ft 10 in")
 }
 
 test "the walk goes to the latest stop that it can, past one that it can't" {
   set_time_limit(120s)
-  expect_press([(372, 500), (348, 440), (360, 300)], "23 ft 7 in", "360,300", "23 ft 0 in")
+  expect_press([(372, 500), (348, 440), (360, 300)], "23 ft 7 in", [(360, 300)], "23 ft 0 in")
 }
 
 test "a walk that goes out and partly back keeps its turn" {
   set_time_limit(120s)
-  expect_press([(360, 300), (360, 400)], "31 ft 4 in", "360,300 360,400", "31 ft 4 in")
+  expect_press([(360, 300), (360, 400)], "31 ft 4 in", [(360, 300), (360, 400)], "31 ft 4 in")
 }
 
 test "a curve is straightened from the gate onward" {
   set_time_limit(120s)
   curve = [(360, 476), (372, 376), (408, 276), (468, 176)]
-  expect_press(curve, "35 ft 4 in", "372,376 468,176", "35 ft 2 in")
+  expect_press(curve, "35 ft 4 in", [(372, 376), (468, 176)], "35 ft 2 in")
 }
 
 test "a ring keeps the walk from being straightened into it, and a hidden dog doesn't" {
@@ -95,13 +92,13 @@ test "a ring keeps the walk from being straightened into it, and a hidden dog do
   tab.click("Adjust")
   saved = tab.stored(:local, "logbook")
   tab.click("Straighten")
-  expect_walk(tab, "252,544 120,480 216,216 48,168", "59 ft 8 in")
+  expect_walk(tab, [(252, 544), (120, 480), (216, 216), (48, 168)], "59 ft 8 in")
   expect tab.stored(:local, "logbook") == saved
 
   // The latest step is still the ring.
   tab.click("Undo")
   tab.click("Straighten")
-  expect_walk(tab, "120,480 216,216 48,168", "59 ft 6 in")
+  expect_walk(tab, straight_walk, "59 ft 6 in")
   finish(tab)
   expect tab.count(css(".stamp.earned")) == 0
   expect tab.texts(css(".report h3")) == ["Biscuit got you!"]
@@ -129,7 +126,7 @@ test "a mailbox that's within a foot of a straight leg stays on the walk" {
 test "the short way, dragged, is left with one handle" {
   set_time_limit(120s)
   tab = open_with_walk(terrace, [])
-  corners = [(360, 576), (216, 576), (120, 480), (216, 216), (48, 168)]
+  corners = [(360, 576)] + short_walk
   start_drag(tab, corners[0], corners[0])
   for i in 1..corners.size {
     ((x, y), (to_x, to_y)) = (corners[i - 1], corners[i])
@@ -170,7 +167,7 @@ test "Straighten fits in the panel on a phone and on a desk, and takes a tap" {
   }
 
   tab.tap("Straighten")
-  expect_walk(tab, four_stops, "61 ft 4 in")
+  expect_walk(tab, short_walk, "61 ft 4 in")
 }
 
 test "a press straightens the stops that another tab has added too" {
@@ -178,6 +175,6 @@ test "a press straightens the stops that another tab has added too" {
   (tab, other) = (adjusting(wobbly_walk[..3]), open_with_walk(terrace, []))
   click_each(other, wobbly_walk[3..])
   tab.click("Straighten")
-  expect_walk(tab, four_stops, "61 ft 4 in")
-  expect_walk(other, four_stops, "61 ft 4 in")
+  expect_walk(tab, short_walk, "61 ft 4 in")
+  expect_walk(other, short_walk, "61 ft 4 in")
 }

@@ -1,8 +1,8 @@
 // Several tabs share one logbook, and each replaces its visit when another has moved.
 import test_tabs { BrowserTab, css, wait }
 import ./player {
-  attributes, drag, draw_rash_walk, draw_safe_walk, finish, logged_barks, open_game, roll_across,
-  start_drag,
+  attributes, drag, draw_rash_walk, draw_walk, finish, logged_barks, open_game, roll_across,
+  safe_walk, start_drag, walk,
 }
 
 with test_tabs
@@ -18,7 +18,7 @@ fn while_frozen(tab: BrowserTab, steps: fn(BrowserTab)) {
 test "a tab that missed the walk can't take it back for a second try" {
   set_time_limit(120s)
   tab = open_game()
-  draw_safe_walk(tab)
+  draw_walk(tab, safe_walk)
   while_frozen(tab, other => {
     other.click("Walk")
     other.click("Clear")
@@ -37,10 +37,10 @@ test "a tab that missed the walk can't take it back for a second try" {
 test "a tab that missed a change to the walk shows it, and doesn't set off on it unseen" {
   set_time_limit(120s)
   tab = open_game()
-  draw_safe_walk(tab)
+  draw_walk(tab, safe_walk)
   while_frozen(tab, other => draw_rash_walk(other))
   tab.click("Set off")
-  expect attributes(tab, ".swath", ["points"]).ends_with("200,300 264,72 624,144")
+  expect walk(tab).ends_with("200,300 264,72 624,144")
   expect tab.is_enabled("Set off")
 }
 

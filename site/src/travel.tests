@@ -1,7 +1,7 @@
 import test_tabs { css, wait }
 import ./player {
-  busiest_logbook, drag, draw_rash_walk, draw_safe_walk, finish, logged_barks, open_game,
-  roll_across,
+  busiest_logbook, drag, draw_rash_walk, draw_walk, finish, logged_barks, open_game, roll_across,
+  safe_walk,
 }
 
 with test_tabs
@@ -59,7 +59,7 @@ test "Undo in a yard that's only been looked at doesn't hide the one that's half
 
 test "a safe walk leads on to the next street, and its stamps are remembered" {
   tab = open_game()
-  draw_safe_walk(tab)
+  draw_walk(tab, safe_walk)
   finish(tab)
   tab.click("On to Beagle Row")
   expect tab.has_text(css("aside h2"), "Beagle Row")

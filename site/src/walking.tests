@@ -1,7 +1,7 @@
 import test_tabs { BrowserTab, css, wait }
 import ./player {
-  click_at, click_each, drag, draw_rash_walk, ends, finish, open_game, open_with_walk, point_to,
-  shown_length, start_drag, terrace, walk, yard,
+  click_at, drag, draw_rash_walk, draw_walk, ends, finish, open_game, open_with_walk, point_to,
+  safe_walk, shown_length, start_drag, terrace, walk, walk_by, yard,
 }
 import ./picture/frame
 import ./rules/geometry { Point }
@@ -76,6 +76,14 @@ test "a drag lays a winding walk, and is undone as one step" {
   expect walk(tab) == "360,576"
 }
 
+test "a drag through the safe walk's corners draws that walk, and stops at both mailboxes" {
+  tab = open_with_walk("/", [])
+  start_drag(tab, safe_walk[0], safe_walk[1])
+  for corner in safe_walk[2..] { point_to(tab, corner) }
+  tab.pointer_up()
+  expect walk(tab) == walk_by(safe_walk) and tab.is_enabled("Set off")
+}
+
 test "the leg that crosses one of the player's own rings is picked out" {
   tab = open_game()
   tab.click("Mark")
@@ -101,8 +109,7 @@ test "a corner of the safe route that's just above a mailbox stays where it's cl
   set_time_limit(120s)
   tab = open_game("/?street=puppy&house=740")
   tab.resize(each(1280, 390), 800)
-  tab.click("Walk")
-  click_each(tab, [(504, 240), (504, 96), (240, 96), (240, 144)])
+  draw_walk(tab, [(504, 240), (504, 96), (240, 96), (240, 144)])
   expect walk(tab) == "360,576 504,240 504,96 240,96 240,144"
   finish(tab)
   expect tab.is_visible("The mail got through!")
@@ -114,8 +121,7 @@ test "a line that the cart found safe is safe to walk, though it passes a mailbo
   wait(1.2s)
   expect tab.is_visible("Roll 1: silence. That line is safe.")
 
-  tab.click("Walk")
-  click_each(tab, [(228, 0), (560, 15), (624, 144)])
+  draw_walk(tab, [(228, 0), (560, 15), (624, 144)])
   finish(tab)
   expect tab.texts(css(".report h3")) == ["The mail got through!"]
 }
