@@ -80,6 +80,15 @@ test "the keys make the same moves as a pointer, with every tool, on and around 
   }
 }
 
+test "the cursor stops at the fence, and one press brings it a foot back" {
+  set_time_limit(120s)
+  tab = open_game()
+  press_keys(tab, "left ".repeat(35))
+  expect attributes(tab, ".cursor", ["transform"]) == "translate(0 300)"
+  press_keys(tab, "right")
+  expect attributes(tab, ".cursor", ["transform"]) == "translate(12 300)"
+}
+
 test "the keys begin a line at the fence, when the pointer was left on the sidewalk" {
   tab = open_game()
   point_to(tab, (-30, 100))

@@ -1,5 +1,7 @@
 import test_tabs { BrowserTab, css }
-import ./player { attributes, click_at, drag, logged_barks, open_game, roll_across, start_drag }
+import ./player {
+  attributes, click_at, drag, logged_barks, open_game, press_keys, roll_across, start_drag,
+}
 
 with test_tabs
 
@@ -71,4 +73,20 @@ test "a double click removes one ring, and not the next one too" {
   click_at(tab, (550, 150))
   tab.double_click("Remove ring A")
   expect tab.count(css(".ring")) == 1 and ring(tab) == "translate(550 150) 114"
+}
+
+test "a drag of under 20 inches makes a ring of the street's middle size, and 20 the smallest" {
+  (x, rope) = each((219, "A: 11 ft 0 in"), (220, "A: 3 ft 0 in"))
+  tab = open_game()
+  tab.click("Mark")
+  drag(tab, (200, 300), (x, 300))
+  expect tab.texts(css(".rings li")) == [rope]
+}
+
+test "Enter takes hold of the rim where a drag left the pointer, and the arrows stretch it" {
+  tab = open_game()
+  tab.click("Mark")
+  drag(tab, (240, 300), (360, 300))
+  press_keys(tab, "enter right right enter")
+  expect ring(tab) == "translate(240 300) 144" and tab.texts(css(".rings li")) == ["A: 12 ft 0 in"]
 }

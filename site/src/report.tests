@@ -36,6 +36,22 @@ test "a safe walk past a dog that was marked in the wrong place earns just the w
     == ["Biscuit on 12 ft 2 in Missed Stake 4 ft 4 in off, rope 6 in off."]
 }
 
+test "a stake that's three feet off is located, and one that's a hair further is missed" {
+  set_time_limit(120s)
+  (ring_y, verdict) = each(
+    (some(192), "Located Stake 3 ft 0 in off, rope 0 in off."),
+    (some(193), "Missed Stake 3 ft 1 in off, rope 0 in off."),
+    (none, "Missed You drew no ring."),
+  )
+
+  tab = open_game()
+  tab.click("Mark")
+  if ring_y is some(y) { drag(tab, (467, y), (613, y)) }
+  draw_walk(tab, safe_walk)
+  finish(tab)
+  expect tab.texts(css(".dogs li")) == ["Biscuit on 12 ft 2 in {verdict}"]
+}
+
 test "a carrier who's caught is told by whom, and can see the route that was there all along" {
   tab = open_game()
   draw_rash_walk(tab)

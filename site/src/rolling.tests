@@ -1,6 +1,7 @@
 import test_tabs { css, wait }
 import ./player {
-  attributes, click_at, drag, ends, logged_barks, open_game, roll_across, slide, start_drag, touch,
+  attributes, click_at, click_each, drag, ends, logged_barks, open_game, press_keys, roll_across,
+  slide, start_drag, touch,
 }
 
 with test_tabs
@@ -54,6 +55,15 @@ test "a stray click doesn't bend the next drag" {
   expect ends(tab, ".track") == "0 500 720 500"
 }
 
+test "a line's first click is forgotten when the tool is changed" {
+  tab = open_game()
+  click_at(tab, (50, 50))
+  press_keys(tab, "2 1")
+  click_each(tab, [(400, 100), (400, 300)])
+  wait(2s)
+  expect ends(tab, ".track") == "400 0 400 600" and logged_barks(tab) == ["1"]
+}
+
 test "Escape or an interrupted touch costs no roll" {
   tab = open_game()
   start_drag(tab, (100, 200), (300, 200))
@@ -84,6 +94,15 @@ test "a cart that's worn out rolls no more" {
   for _ in 0..16 { drag(tab, (100, 200), (300, 200)) }
   wait(2s)
   expect tab.is_visible("15 of 15 rolls") and logged_barks(tab).size == 15
+}
+
+test "the panel says that the cart is worn out, and a drag then shows no line and no first point" {
+  set_time_limit(120s)
+  tab = open_game()
+  for _ in 0..15 { drag(tab, (100, 500), (300, 500)) }
+  expect tab.is_visible("The cart's wheels have come off.")
+  start_drag(tab, (100, 200), (300, 200))
+  expect tab.count(css(".aim, .pivot")) == 0
 }
 
 test "a drag from sidewalk to sidewalk rolls the line that was drawn, and a reload keeps it" {

@@ -1,5 +1,5 @@
 import test_tabs { becomes_true, wait }
-import ./player { Ear, drag, draw_walk, open_game, roll_across, safe_walk }
+import ./player { Ear, drag, draw_walk, open_game, open_with_walk, roll_across, safe_walk }
 
 with test_tabs, Speaker = Ear {}
 
@@ -42,4 +42,18 @@ test "the second dog barks just after the first, unless the tab is hidden betwee
   expect Speaker.tones.map(tone => tone.from) == [70.0, 330.0, 198.0]
   wait(50ms)
   expect Speaker.tones[3..].map(tone => tone.from) == if is_hidden { [] } else { [470.0, 282.0] }
+}
+
+test "each mailbox gets one chime as the walk plays out, and a reload brings none" {
+  set_time_limit(120s)
+  tab = open_with_walk("/", safe_walk)
+  tab.click("Set off")
+  expect becomes_true(10s, () => tab.is_visible("The mail got through!"))
+  chimes = Speaker.tones.filter(tone => not tone.is_gruff)
+  expect chimes.map(tone => tone.from) == [784.0, 1175.0, 784.0, 1175.0]
+
+  Speaker.tones.clear()
+  tab.reload()
+  wait(2s)
+  expect tab.is_visible("The mail got through!") and Speaker.tones.is_empty()
 }
