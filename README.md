@@ -112,7 +112,7 @@ A press takes the nearest corner within 20 inches, or else the nearest leg, and 
 Nothing snaps or steps aside to a mailbox. A corner that's dropped exactly on a mailbox where the walk already stops lands an inch below, and stays a corner. Dropped exactly on a waiting mailbox, it becomes that mailbox's stop. The Walk tool starts in Draw whenever you come to it from another tool, another yard or a reload.
 
 - Proved of any press and release (adjusting.stet, visit.stet): the rule in bold. It moves, adds or removes one corner as above, or does nothing, and leaves the rings alone.
-- Only tested: that a press takes the nearest corner or leg (hold.tests). The claim in hold.stet measures and compares distances with the same helpers as the code, so it would miss a slip in those.
+- Only tested: that a press takes the nearest corner or leg (walk_grip.tests). The claim in walk_grip.stet measures and compares distances with the same helpers as the code, so it would miss a slip in those.
 
 **Straightening never adds or moves a stop, and the walk ends where it did. Every stop that it drops is within a foot of the leg that replaces it, and a walk that touched no ring still touches none.** It knows nothing of the dogs, so it can take a safe walk into a circle that has no ring.
 

@@ -65,8 +65,8 @@ pub view Board() {
     <svg
       id="yard"
       class.finished={game.current.has_set_off}
-      class.moving={hand.held is some(:stake(_)) or hand.held_on_walk is not none}
-      class.stretching={hand.held is some(:rim(_))}
+      class.moving={hand.ring_grip is some(:stake(_)) or hand.walk_grip is not none}
+      class.stretching={hand.ring_grip is some(:rim(_))}
       viewBox={frame.view_box}
       role="application"
       aria-label="The yard. The arrow keys move a cursor, and Enter uses the tool."

@@ -4,8 +4,8 @@ import ./game
 import ./rules/adjusting { adjust, is_click }
 import ./rules/cart
 import ./rules/geometry { Place, Point, foot, yard_depth, yard_width }
-import ./rules/grip
-import ./rules/hold { hold_at }
+import ./rules/ring_grip { ring_grip_at }
+import ./rules/walk_grip { walk_grip_at }
 import ./rules/sketch { Sketch, target_of }
 
 pub table Tool | title: Str {
@@ -58,16 +58,16 @@ pub live aimed_line = if @pivot is some(pivot) { cart.aim(pivot, @pointer) } els
 live is_real_drag = @pressed_at is some(start) and cart.are_apart(start, @pointer)
 
 // What a drag has hold of, or would take hold of if it began here.
-pub live held = if @tool == :mark {
+pub live ring_grip = if @tool == :mark {
   start = @pressed_at else @pointer
-  grip.at(start.nearest_point(), game.current.sketch.rings, game.current.address.street)
+  ring_grip_at(start.nearest_point(), game.current.sketch.rings, game.current.address.street)
 } else {
   none
 }
 
 // The same for the walk's corners and legs.
-pub live held_on_walk = if @is_adjusting {
-  hold_at(@pressed_at else @pointer, game.current.sketch, game.current.mailboxes())
+pub live walk_grip = if @is_adjusting {
+  walk_grip_at(@pressed_at else @pointer, game.current.sketch, game.current.mailboxes())
 } else {
   none
 }
@@ -76,7 +76,7 @@ live is_adjusting_drag =
   @is_adjusting and @pressed_at is some(start) and not is_click(start, @pointer)
 
 // Which of the draft's stops is in hand, or would be. A leg has none until it's dragged.
-pub live held_corner = match @held_on_walk {
+pub live held_corner = match @walk_grip {
   some(:corner(stop)) => some(stop)
   some(:leg(stop)) if @is_adjusting_drag => some(stop)
   else => none
@@ -92,7 +92,7 @@ pub live draft = if @is_adjusting and not @is_adjusting_drag {
 
 fn with_drag(take sketch: Sketch) -> Sketch {
   start = @pressed_at else return sketch
-  if @held is some(held) { held.drag(edit sketch, start.nearest_point(), @cursor) }
+  if @ring_grip is some(grip) { grip.drag(edit sketch, start.nearest_point(), @cursor) }
   if @is_adjusting {
     adjust(edit sketch, start, @pointer, game.current.mailboxes())
   } else if @tool == :walk {
@@ -163,5 +163,5 @@ pub fn use_tool() {
 
   // A line that's being aimed is rolled just as it shows.
   press(if @pin is none { Place(@cursor) } else { @pointer })
-  if @held is none and @held_on_walk is none { release() }
+  if @ring_grip is none and @walk_grip is none { release() }
 }

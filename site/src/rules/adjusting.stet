@@ -1,6 +1,6 @@
 // What a drag or a click does to a walk that's being adjusted.
 import ./geometry { Place, Point }
-import ./hold { hold_at }
+import ./walk_grip { walk_grip_at }
 import ./sketch { Sketch }
 
 const shortest_drag = 6
@@ -45,7 +45,7 @@ pub fn adjust(edit sketch: Sketch, from: Place, to: Place, mailboxes: [Point]) {
 
   // One corner is removed, moved or added, and nothing else changes.
   claim sketch.rings == old sketch.rings
-  claim sketch.stops == match hold_at(from, old sketch, mailboxes) {
+  claim sketch.stops == match walk_grip_at(from, old sketch, mailboxes) {
     some(:corner(i)) if is_click(from, to) => before[..i] + before[i + 1..]
     some(:corner(i)) =>
       before[..i] + [landing(moved(before[i], from, to), before, mailboxes)] + before[i + 1..]
@@ -54,13 +54,13 @@ pub fn adjust(edit sketch: Sketch, from: Place, to: Place, mailboxes: [Point]) {
     else => before
   }
 
-  held = hold_at(from, sketch, mailboxes) else return
+  grip = walk_grip_at(from, sketch, mailboxes) else return
 
   // Before the change, every stop at a mailbox is at one that has been reached.
   prove before.filter(stop => mailboxes.has(stop) and before.has(stop))
     == before.filter(stop => mailboxes.has(stop))
 
-  match held {
+  match grip {
     :corner(index) if is_click(from, to) => _ = sketch.stops.remove(index)
     :corner(index) => {
       corner = landing(moved(sketch.stops[index], from, to), sketch.stops, mailboxes)

@@ -5,13 +5,13 @@ import ./street { Street }
 import ./yard { Dog, Rope, longest_rope, shortest_rope }
 
 // The numbers are positions in the sketch's list of rings.
-pub type Grip = new_ring(usual_rope: Rope) | stake(Int) | rim(Int)
+pub type RingGrip = new_ring(usual_rope: Rope) | stake(Int) | rim(Int)
 
 // How near a press has to be to a stake or a rim. It's generous, for fingers.
 const slack = 20.0
 
 // There's nothing to grip in open grass once every dog has a ring.
-pub fn at(point: Point, rings: [Dog], street: Street) -> Grip? {
+pub fn ring_grip_at(point: Point, rings: [Dog], street: Street) -> RingGrip? {
   claim if result is some(:new_ring(_)) { rings.size < street.dogs }
 
   by_stake = least(rings, ring => ring.stake.distance(point), below: slack)
@@ -34,7 +34,7 @@ fn least(rings: [Dog], measure: fn(Dog) -> F64, below: F64 = 0.0) -> Int? {
   if measure(best) < below { rings.find(best) } else { none }
 }
 
-pub fn Grip.drag(self, edit sketch: Sketch, from: Point, to: Point) {
+pub fn RingGrip.drag(self, edit sketch: Sketch, from: Point, to: Point) {
   claim sketch.rings.size == old sketch.rings.size + (if self is :new_ring(_) { 1 } else { 0 })
   claim sketch.stops == old sketch.stops
 

@@ -2,7 +2,7 @@ import ./samples { dog_at, point }
 
 fn after_drag(take rings: List<Dog>, from: Point, to: Point) -> List<Dog> {
   var sketch = Sketch { rings }
-  if at(from, sketch.rings, :beagle) is some(held) { held.drag(edit sketch, from, to) }
+  if ring_grip_at(from, sketch.rings, :beagle) is some(grip) { grip.drag(edit sketch, from, to) }
   sketch.rings
 }
 

@@ -9,7 +9,7 @@ const stepping_aside = Sketch {
   stops: [point(140, 576), point(140, 480), point(120, 480), point(140, 480), point(140, 300)],
 }
 
-fn held_at(x: Int, y: Int) -> Hold? { hold_at(place(x, y), stepping_aside, mailboxes) }
+fn held_at(x: Int, y: Int) -> WalkGrip? { walk_grip_at(place(x, y), stepping_aside, mailboxes) }
 
 test "a corner or a leg is in reach at 20 inches, and no further" {
   expect held_at(152, 284) == :corner(4) and held_at(152, 283) is none
@@ -30,13 +30,13 @@ test "the later corner or leg wins a tie" {
 
 test "a press on the gate or a mailbox takes a leg" {
   expect held_at(gate.x, gate.y) == :leg(0) and held_at(119, 480) == :leg(3)
-  expect hold_at(Place(gate), Sketch {}, mailboxes) is none
+  expect walk_grip_at(Place(gate), Sketch {}, mailboxes) is none
 }
 
 test "a press on the sidewalk is measured from where it is" {
   sketch = Sketch { stops: [point(0, 300)] }
-  expect hold_at(place(-20, 300), sketch, mailboxes) == :corner(0)
-  expect hold_at(place(-21, 300), sketch, mailboxes) is none
+  expect walk_grip_at(place(-20, 300), sketch, mailboxes) == :corner(0)
+  expect walk_grip_at(place(-21, 300), sketch, mailboxes) is none
 }
 
 // This finds the leg's nearest point in floats, and so shares no geometry with the rules.
@@ -68,7 +68,11 @@ test "a press takes what a plain measurement says, on a crowded walk" (seed: u32
     }))
 
     leg = last_of_least(List.filled_by(stops.size, i => distance(pressed, path[i], path[i + 1])))
-    expect hold_at(pressed, Sketch { stops }, mailboxes)
-      == if corner is some(stop) { some(Hold.corner(stop)) } else { leg.map(i => Hold.leg(i)) }
+    expect walk_grip_at(pressed, Sketch { stops }, mailboxes)
+      == if corner is some(stop) {
+        some(WalkGrip.corner(stop))
+      } else {
+        leg.map(i => WalkGrip.leg(i))
+      }
   }
 }

@@ -3,7 +3,7 @@ import ./geometry { Circle, Line, Place, Point }
 import ./sketch { Sketch }
 
 // The numbers are positions in the sketch's list of stops. A leg has that of the stop at its end.
-pub type Hold = corner(Size) | leg(Size)
+pub type WalkGrip = corner(Size) | leg(Size)
 
 // How near a press has to be, in inches.
 const slack = 20
@@ -89,7 +89,7 @@ fn leg_gaps(place: Place, sketch: Sketch) -> List<Gap?> {
 }
 
 // The nearest corner that's in reach, or else the nearest leg. The later one wins a tie.
-pub fn hold_at(place: Place, sketch: Sketch, mailboxes: [Point]) -> Hold? {
+pub fn walk_grip_at(place: Place, sketch: Sketch, mailboxes: [Point]) -> WalkGrip? {
   spec corners = corner_gaps(place, sketch, mailboxes)
   spec legs = leg_gaps(place, sketch)
 
