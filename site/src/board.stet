@@ -3,6 +3,9 @@ import browser
 import ./finale { Finale }
 import ./game
 import ./hand
+import ./hand/adjusting
+import ./hand/marking
+import ./hand/rolling
 import ./hunches { Hunches }
 import ./keys
 import ./panel/log
@@ -65,8 +68,8 @@ pub view Board() {
     <svg
       id="yard"
       class.finished={game.current.has_set_off}
-      class.moving={hand.ring_grip is some(:stake(_)) or hand.walk_grip is not none}
-      class.stretching={hand.ring_grip is some(:rim(_))}
+      class.moving={marking.grip is some(:stake(_)) or adjusting.grip is not none}
+      class.stretching={marking.grip is some(:rim(_))}
       viewBox={frame.view_box}
       role="application"
       aria-label="The yard. The arrow keys move a cursor, and Enter uses the tool."
@@ -92,7 +95,7 @@ view Survey() {
   <Hunches/>
   <Fence/>
   <Tracks rolls={game.heard} rings={hand.draft.rings} picked={log.picked}/>
-  <Rings rings={hand.draft.rings} has_handles={hand.tool == :mark}/>
+  <Rings rings={hand.draft.rings} has_handles={hand.mode == :mark}/>
   <Walk sketch={hand.draft}/>
   for i, mailbox in game.current.mailboxes() key i {
     <Mailbox
@@ -101,12 +104,16 @@ view Survey() {
     />
   }
   <Carrier spot={Spot(gate)}/>
-  if hand.is_adjusting {
-    <Corners stops={hand.draft.stops} mailboxes={game.current.mailboxes()} held={hand.held_corner}/>
+  if hand.mode == :adjust {
+    <Corners
+      stops={hand.draft.stops}
+      mailboxes={game.current.mailboxes()}
+      held={adjusting.held_corner}
+    />
   }
   if game.current.rolls.is_empty()
-      and hand.tool == :roll
-      and hand.pivot is none
+      and hand.mode == :roll
+      and rolling.pivot is none
       and not hand.is_using_keys {
     <Invitation dogs={game.current.address.street.dogs}/>
   }
@@ -117,7 +124,7 @@ view Survey() {
       transform={Spot(hand.cursor).placement()}
     />
   }
-  if hand.pivot is some(pivot) { <Aim pivot={pivot} line={hand.aimed_line}/> }
+  if rolling.pivot is some(pivot) { <Aim pivot={pivot} line={rolling.aimed_line}/> }
   if game.current.rolls.last() is some(roll) {
     if game.cart_progress is some(progress) {
       <RollingCart line={roll.line} progress={progress}/>

@@ -36,7 +36,7 @@ pub fn press_on_yard(event: KeyEvent) {
     "ArrowRight" => hand.nudge(inches, 0)
     "ArrowUp" => hand.nudge(0, -inches)
     "ArrowDown" => hand.nudge(0, inches)
-    "Enter" | " " => if not event.repeat { hand.use_tool() }
+    "Enter" | " " => if not event.repeat { hand.press_enter() }
     else => return
   }
 

@@ -2,7 +2,7 @@
 import icons { Icon }
 import widgets/tabs
 import ../game
-import ../hand { Tool, WalkMode }
+import ../hand { Tool }
 import ../hunches { HunchSwitch }
 import ../presses
 import ../wording { feet_and_inches, ring_letter }
@@ -14,7 +14,7 @@ pub view Tools() {
       id="tools"
       aria-label="Tools"
       items={Tool.all}
-      selected={hand.tool}
+      selected={hand.mode.tool}
       on.select={hand.pick_up(value)}
     >
       view label(tool) {
@@ -22,7 +22,7 @@ pub view Tools() {
       }
     </tabs.Tabs>
     <tabs.Panel id="tools" class="advice">
-      match hand.tool {
+      match hand.mode.tool {
         :roll => <Rolling/>
         :mark => <Marking/>
         :walk => <Walking/>
@@ -111,8 +111,8 @@ view Walking() {
 
   <div class="modes">
     <div class="segmented" role="group" aria-label="Walk mode">
-      for mode in WalkMode.all {
-        <button aria-pressed={hand.walk_mode == mode} on.click={hand.set_walk_mode(mode)}>
+      for mode in Tool.walk.modes() {
+        <button aria-pressed={hand.mode == mode} on.click={hand.set_mode(mode)}>
           {mode.title}
         </button>
       }
@@ -124,13 +124,13 @@ view Walking() {
     <button class="small" disabled={@sketch.stops.is_empty()} on.click={game.clear_walk()}>
       <Icon name={icons.eraser}/>"Clear"
     </button>
-    if hand.is_adjusting {
+    if hand.mode == :adjust {
       <button class="small" disabled={@sketch.stops.is_empty()} on.click={game.straighten_walk()}>
         <Icon name={icons.ruler}/>"Straighten"
       </button>
     }
   </div>
-  if not hand.is_adjusting {
+  if hand.mode == :draw {
     <p>
       <b>"Draw a walk from the gate to every mailbox."</b>
       " Click its corners one by one, or drag. You get just one try."
