@@ -1,5 +1,4 @@
 // The picture of the yard, on which the game is played.
-import browser
 import ./finale { Finale }
 import ./game
 import ./hand
@@ -16,51 +15,8 @@ import ./picture/post { Carrier, Mailbox }
 import ./picture/scale { Scale }
 import ./picture/scenery { Backdrop, Fence }
 import ./picture/tracks { Aim, RollingCart, Shout, Tracks }
-import ./rules/geometry { Place }
+import ./pointers
 import ./rules/yard { gate }
-
-// Only the first pointer that's down draws.
-var held_pointer: Int? = none
-
-// After a second finger has landed, no finger draws until one lands alone.
-var is_pinching = false
-
-fn place_under(event: PointerEvent) -> Place {
-  scale = F64(frame.width) / event.width
-  Place { x: inches_past_fence(event.x, scale), y: inches_past_fence(event.y, scale) }
-}
-
-fn inches_past_fence(pixels: F64, scale: F64) -> Int {
-  (pixels * scale - F64(frame.sidewalk)).round().to_int() else panic("the board has a width")
-}
-
-// The window hears a finger before the yard does, and also one that has just missed the yard. A
-// finger is primary only if no other was down when it landed.
-fn watch_for_pinches() {
-  window.on_pointerdown(event => {
-    @is_pinching = event.pointer_type == "touch" and not event.is_primary
-    if @is_pinching {
-      @held_pointer = none
-      hand.cancel()
-    }
-  }, capture: true)
-}
-
-fn press(event: PointerEvent) {
-  if event.button != 0 or not may_draw(event) { return }
-  @held_pointer = event.id
-  hand.press(place_under(event))
-}
-
-fn may_draw(event: PointerEvent) -> Bool {
-  (@held_pointer else event.id) == event.id and not (event.touch and @is_pinching)
-}
-
-fn lift(event: PointerEvent, is_interrupted: Bool = false) {
-  if @held_pointer != event.id { return }
-  @held_pointer = none
-  if is_interrupted { hand.cancel() } else { hand.release() }
-}
 
 pub view Board() {
   <div class="board">
@@ -74,13 +30,13 @@ pub view Board() {
       role="application"
       aria-label="The yard. The arrow keys move a cursor, and Enter uses the tool."
       tabindex="0"
-      on.mount={watch_for_pinches()}
+      on.mount={pointers.watch_for_pinches()}
       on.keydown={keys.press_on_yard(event)}
       on.blur={hand.cancel()}
-      on.pointerdown={press(event)}
-      on.pointermove={if may_draw(event) { hand.move(place_under(event)) }}
-      on.pointerup={lift(event)}
-      on.pointercancel={lift(event, is_interrupted: true)}
+      on.pointerdown={pointers.press(event)}
+      on.pointermove={pointers.move(event)}
+      on.pointerup={pointers.lift(event)}
+      on.pointercancel={pointers.lift(event, is_interrupted: true)}
     >
       <g class="drawing">
         if game.revealed is some(mown_yard) { <Finale yard={mown_yard}/> } else { <Survey/> }

@@ -1,4 +1,4 @@
-// A second finger calls off the drag, and a pinch changes nothing in the game.
+// A second finger calls off the drag, and a pinch changes nothing in the game (pointers.stet).
 import random { Rng }
 import test_tabs { BrowserTab, css, wait }
 import ./player {
@@ -16,6 +16,18 @@ fn pinch(tab: BrowserTab, at: Inches, first_to_lift: Int) {
   slide(tab, (x + 75, y + 100), finger: 2)
   tab.finger_up(finger: first_to_lift)
   tab.finger_up(finger: 3 - first_to_lift)
+}
+
+test "a second finger calls off the first one's drag" {
+  tab = open_game()
+  touch(tab, (100, 200))
+  slide(tab, (300, 200))
+  touch(tab, (500, 500), finger: 2)
+  slide(tab, (600, 400), finger: 2)
+  tab.finger_up(finger: 2)
+  tab.finger_up()
+  wait(2s)
+  expect tab.is_visible("0 of 15 rolls") and tab.count(css(".track")) == 0
 }
 
 test "a pinch spends no roll, and one finger can then roll" {

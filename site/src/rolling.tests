@@ -76,18 +76,6 @@ test "Escape or an interrupted touch costs no roll" {
   expect logged_barks(tab).is_empty() and tab.count(css(".aim")) == 0
 }
 
-test "a second finger calls off the first one's drag" {
-  tab = open_game()
-  touch(tab, (100, 200))
-  slide(tab, (300, 200))
-  touch(tab, (500, 500), finger: 2)
-  slide(tab, (600, 400), finger: 2)
-  tab.finger_up(finger: 2)
-  tab.finger_up()
-  wait(2s)
-  expect tab.is_visible("0 of 15 rolls") and tab.count(css(".track")) == 0
-}
-
 test "a cart that's worn out rolls no more" {
   set_time_limit(120s)
   tab = open_game()
