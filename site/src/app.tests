@@ -77,37 +77,6 @@ test "the busiest yard fits a phone, with its tools in sight" {
   expect not tab.overflows_horizontally(css("html"))
 }
 
-test "a button that erases makes one move, even if it's double clicked or Enter is held on it" {
-  set_time_limit(120s)
-  tab = player.open_game("/?street=terrier&house=1")
-  tab.click("Mark")
-  for x in [100, 350, 600] { player.click_at(tab, (x, 100)) }
-  tab.click("Walk")
-  player.click_at(tab, (100, 500))
-  before = tab.stored(:local, "logbook")
-
-  for (tool, button) in [
-    ("Mark", "Remove ring A"), ("Mark", "Remove ring B"), ("Mark", "Remove ring C"),
-    ("Walk", "Clear"),
-  ] {
-    tab.click(tool)
-    for is_held in [false, true] {
-      if is_held {
-        tab.focus(button)
-        tab.key_down("enter")
-        tab.key_repeat("enter")
-        tab.key_up("enter")
-      } else {
-        tab.double_click(button)
-      }
-
-      expect tab.stored(:local, "logbook") != before
-      tab.click("Undo")
-      expect tab.stored(:local, "logbook") == before
-    }
-  }
-}
-
 test "pressing things at random never breaks the page" {
   set_time_limit(120s)
   tab = player.open_game("/?street=mastiff&house=1")

@@ -118,6 +118,8 @@ pub fn redo_drawing() {
   keep(sketch)
 }
 
+// The press isn't read. Only presses.stet can make a Deliberate, so no caller can set off without
+// first asking it whether this is the second of two presses.
 pub fn set_off(_press: Deliberate) {
   if play(visit => visit.set_off()) and @current.has_set_off { play_finale() }
 }

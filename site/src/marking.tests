@@ -1,13 +1,9 @@
-import test_tabs { BrowserTab, css }
+import test_tabs { css }
 import ./player {
-  attributes, click_at, drag, logged_barks, open_game, press_keys, roll_across, start_drag,
+  click_at, drag, logged_barks, open_game, press_keys, ring, roll_across, start_drag,
 }
 
 with test_tabs
-
-fn ring(tab: BrowserTab) -> Text {
-  "{attributes(tab, ".ring", ["transform"])} {attributes(tab, ".ring .rim", ["r"])}"
-}
 
 test "a ring is drawn, moved and stretched, and each of those can be undone" {
   tab = open_game()
@@ -64,15 +60,6 @@ test "removing one ring keeps the other, and the walk says that a dog has none" 
   expect ring(tab) == "translate(200 300) 100"
   tab.click("Walk")
   expect tab.is_visible("1 dog has no ring yet. Locating them all earns a stamp.")
-}
-
-test "a double click removes one ring, and not the next one too" {
-  tab = open_game("/?street=beagle&house=2")
-  tab.click("Mark")
-  click_at(tab, (200, 300))
-  click_at(tab, (550, 150))
-  tab.double_click("Remove ring A")
-  expect tab.count(css(".ring")) == 1 and ring(tab) == "translate(550 150) 114"
 }
 
 test "a drag of under 20 inches makes a ring of the street's middle size, and 20 the smallest" {

@@ -1,8 +1,6 @@
 // A count in the log picks out its line and its badge.
 import test_tabs { BrowserTab, css, wait }
-import ./player {
-  attributes, drag, draw_walk, ends, finger_drag, open_game, roll_across, safe_walk, yard,
-}
+import ./player { attributes, drag, ends, finger_drag, log_slot, open_game, roll_across, yard }
 
 with test_tabs
 
@@ -14,8 +12,6 @@ fn rolled_thrice() -> BrowserTab {
   for y in heights { roll_across(tab, y) }
   tab
 }
-
-fn count(index: Int) -> Text { css(".log li:nth-child({index + 1})") }
 
 fn expect_picked(tab: BrowserTab, index: Int) {
   y = heights[index]
@@ -32,19 +28,19 @@ test "pointing at a count picks out its line and its badge, until the pointer le
   tab = rolled_thrice()
   expect is_none_picked(tab)
   for index in [2, 0, 1] {
-    tab.hover(count(index))
+    tab.hover(log_slot(index))
     expect_picked(tab, index)
   }
 
   // This slot is empty.
-  tab.hover(count(3))
+  tab.hover(log_slot(3))
   expect is_none_picked(tab)
 }
 
 test "Tab reaches the log once, and the arrows go along it, wherever the pointer was left" {
   set_time_limit(120s)
   tab = rolled_thrice()
-  tab.hover(count(2))
+  tab.hover(log_slot(2))
   tab.press_in("Copy a link to this yard", "tab")
   expect_picked(tab, 0)
   for (key, index) in [("left", 2), ("up", 1), ("end", 2), ("right", 0), ("down", 1)] {
@@ -61,7 +57,7 @@ test "a tap picks out a line and brings it into sight, until the next roll" {
   set_time_limit(120s)
   tab = rolled_thrice()
   tab.resize(360, 600)
-  tab.tap(count(2))
+  tab.tap(log_slot(2))
   wait(1s)
   expect_picked(tab, 2)
   expect tab.bounding_box(yard()).y > -1.0
@@ -78,27 +74,9 @@ test "nothing stays picked in another yard" {
   tab.click("New yard on Beagle Row")
   for y in heights { drag(tab, (100, y), (300, y)) }
   wait(2s)
-  tab.click(count(1))
+  tab.click(log_slot(1))
   expect_picked(tab, 1)
   tab.hover(yard())
   tab.back()
   expect tab.is_visible("3 Puppy Lane") and is_none_picked(tab)
-}
-
-test "a double tap on a count doesn't set off, though the page scrolls under it" {
-  set_time_limit(120s)
-  tab = rolled_thrice()
-  draw_walk(tab, safe_walk)
-
-  // At this height, showing the yard puts the button just where the count was.
-  tab.resize(360, 600)
-  (page, button) = (tab.bounding_box(css("main")), tab.bounding_box("Set off"))
-  below_count = page.y + page.height - tab.bounding_box(count(2)).y
-  tab.resize(360, (button.y - tab.bounding_box(yard()).y + below_count).to_int_clamped() + 10)
-  tab.scroll_by(css("aside h2"), 0.0, 1000.0)
-  wait(1s)
-  spot = tab.bounding_box(count(2))
-  tab.double_click(count(2))
-  wait(1s)
-  expect tab.is_visible("Set off") and tab.bounding_box("Set off").overlaps(spot)
 }

@@ -152,7 +152,13 @@ pub fn ends(tab: BrowserTab, selector: Str) -> Text {
   attributes(tab, selector, ["x1", "y1", "x2", "y2"])
 }
 
+pub fn log_slot(index: Int) -> Text { css(".log li:nth-child({index + 1})") }
+
 pub fn logged_barks(tab: BrowserTab) -> List<Text> { tab.texts(css(".log .rolled")) }
+
+pub fn ring(tab: BrowserTab) -> Text {
+  "{attributes(tab, ".ring", ["transform"])} {attributes(tab, ".ring .rim", ["r"])}"
+}
 
 pub fn walk(tab: BrowserTab) -> Text { attributes(tab, ".swath", ["points"]) }
 

@@ -1,21 +1,25 @@
 // A press on a button can put Set off in its place, by changing the panel, closing a dialog or
 // scrolling. This tells the second of two presses from one that's meant for Set off.
 import browser
-import ./picture/frame { Spot }
 
-// The spot is in pixels from the window's corner.
-data Press { spot: Spot, ended: MonotonicTime }
+// A place in the window, in pixels from its top left corner.
+data Pixel { x: F64, y: F64 }
+
+data Press { at: Pixel, ended: MonotonicTime }
 
 const most_time_apart = 2s
 
 // A finger never lands twice on just the same pixel.
 const most_pixels_apart = 24.0
 
+// The Set off button has to have this id, by which a press on it is told from one on any other.
+pub const set_off_id = "set-off"
+
 // A press outside a dialog closes it, and counts as one on the dialog.
-const other_buttons = "button:not(#set-off), dialog, [role=option]"
+const other_buttons = "button:not(#{set_off_id}), dialog, [role=option]"
 
 // Where the press that's under way began.
-var pressed_at: Spot? = none
+var pressed_at: Pixel? = none
 
 // The last press on one of the other buttons, until there's one that's later or elsewhere.
 var first: Press? = none
@@ -35,20 +39,20 @@ pub fn listen() {
 }
 
 fn begin(event: MouseEvent) {
-  spot = Spot { x: event.client_x, y: event.client_y }
-  @pressed_at = spot
-  if @first is some(first) and not first.is_repeated_at(spot, Clock.monotonic()) { @first = none }
+  at = Pixel { x: event.client_x, y: event.client_y }
+  @pressed_at = at
+  if @first is some(first) and not first.is_repeated_at(at, Clock.monotonic()) { @first = none }
 }
 
-fn Press.is_repeated_at(self, spot: Spot, now: MonotonicTime) -> Bool {
-  now - @ended <= most_time_apart and spot.distance(@spot) <= most_pixels_apart
+fn Press.is_repeated_at(self, at: Pixel, now: MonotonicTime) -> Bool {
+  now - @ended <= most_time_apart and (at.x - @at.x).hypot(at.y - @at.y) <= most_pixels_apart
 }
 
 fn end(click: MouseEvent) {
   match @pressed_at.take() {
-    some(spot) if click.detail > 0 => {
+    some(at) if click.detail > 0 => {
       if click.target?.as<Element>()?.closest(other_buttons) is not none {
-        @first = Press { spot, ended: Clock.monotonic() }
+        @first = Press { at, ended: Clock.monotonic() }
       }
     }
 

@@ -1,9 +1,9 @@
-// A second press in the same spot never sets off, whatever the first has put there.
+// A second press in the same spot never sets off or erases more, whatever the first has put there.
 import random
 import test_tabs { BoundingBox, BrowserTab, css, wait }
 import ./player {
-  click_at, click_each, drag, draw_walk, finish, open_game, roll_across, safe_walk,
-  scroll_to_bottom, walk, walk_by,
+  click_at, click_each, drag, draw_rash_walk, draw_walk, finish, log_slot, open_game, ring,
+  roll_across, safe_walk, scroll_to_bottom, walk, walk_by, yard,
 }
 
 with test_tabs
@@ -16,23 +16,25 @@ fn with_ring_and_walk(width: Int, height: Int) -> BrowserTab {
   tab
 }
 
-fn middle(box: BoundingBox) -> (F64, F64) { (box.x + box.width / 2.0, box.y + box.height / 2.0) }
+fn middle(box: BoundingBox) -> Pixel {
+  Pixel { x: box.x + box.width / 2.0, y: box.y + box.height / 2.0 }
+}
 
 // Scrolls to the target if need be, and returns the place of its middle in the window.
-fn find_middle(tab: BrowserTab, target: Str) -> (F64, F64) {
+fn find_middle(tab: BrowserTab, target: Str) -> Pixel {
   tab.hover(target)
   middle(tab.bounding_box(target))
 }
 
 // Presses whatever is at this place in the window.
-fn press_at(tab: BrowserTab, spot: (F64, F64), by_finger: Bool) {
+fn press_at(tab: BrowserTab, spot: Pixel, by_finger: Bool) {
   root = css(if tab.count(css("dialog")) > 0 { "dialog" } else { "html" })
   corner = tab.bounding_box(root)
   if by_finger {
-    tab.finger_down(root, spot.0 - corner.x, spot.1 - corner.y)
+    tab.finger_down(root, spot.x - corner.x, spot.y - corner.y)
     tab.finger_up()
   } else {
-    tab.point_at(root, spot.0 - corner.x, spot.1 - corner.y)
+    tab.point_at(root, spot.x - corner.x, spot.y - corner.y)
     tab.pointer_down()
     tab.pointer_up()
   }
@@ -53,6 +55,15 @@ test "two taps on Undo take back two stray stops, and one press then sets off" {
 
   finish(tab)
   expect tab.count(css(".stamp.earned")) == 4
+}
+
+test "a double click on the way to the Walk tool doesn't set off" {
+  tab = open_game()
+  draw_rash_walk(tab)
+  tab.click("Mark")
+  click_at(tab, (100, 100))
+  tab.double_click("Draw the walk")
+  expect tab.is_visible("Set off")
 }
 
 test "a slow second click on the way to the Walk tool doesn't set off" {
@@ -77,7 +88,7 @@ test "one press sets off if it's later, elsewhere, by a key or after another pre
   // Neither a shaky hand nor a third press gets through, and they don't prolong the wait.
   for shake in [0.0, 20.0] {
     wait(700ms)
-    press_at(tab, (spot.0 + shake, spot.1), false)
+    press_at(tab, Pixel { ..spot, x: spot.x + shake }, false)
   }
 
   expect not has_set_off(tab)
@@ -86,7 +97,7 @@ test "one press sets off if it's later, elsewhere, by a key or after another pre
       wait(601ms)
       press_at(tab, spot, false)
     }
-    "elsewhere" => press_at(tab, (spot.0 - 30.0, spot.1), false)
+    "elsewhere" => press_at(tab, Pixel { ..spot, x: spot.x - 30.0 }, false)
     "key" => tab.press_in("Set off", "enter")
     else => {
       click_at(tab, (200, 100))
@@ -109,6 +120,25 @@ test "a second press that begins within two seconds doesn't set off, however lon
   expect tab.is_focused("Set off") and not has_set_off(tab)
 }
 
+test "a double tap on a count doesn't set off, though the page scrolls under it" {
+  set_time_limit(120s)
+  tab = open_game()
+  for y in [200, 500, 100] { roll_across(tab, y) }
+  draw_walk(tab, safe_walk)
+
+  // At this height, showing the yard puts the button just where the count was.
+  tab.resize(360, 600)
+  (page, button) = (tab.bounding_box(css("main")), tab.bounding_box("Set off"))
+  below_count = page.y + page.height - tab.bounding_box(log_slot(2)).y
+  tab.resize(360, (button.y - tab.bounding_box(yard()).y + below_count).to_int_clamped() + 10)
+  tab.scroll_by(css("aside h2"), 0.0, 1000.0)
+  wait(1s)
+  spot = tab.bounding_box(log_slot(2))
+  tab.double_click(log_slot(2))
+  wait(1s)
+  expect tab.is_visible("Set off") and tab.bounding_box("Set off").overlaps(spot)
+}
+
 // Each button is pressed as near as can be to where Set off shows in the Walk tool.
 test "no button sets off when it's pressed twice within two seconds" {
   set_time_limit(240s)
@@ -119,7 +149,7 @@ test "no button sets off when it's pressed twice within two seconds" {
   roll_across(tab, 200)
   (address, saved) = (tab.address(), tab.stored(:local, "logbook"))
   within = if screen is "Mark" | "Adjust" { "aside" } else { "dialog" }
-  buttons = css("{within} :is(button, summary, [role=option]):not(#set-off)")
+  buttons = css("{within} :is(button, summary, [role=option]):not(#{set_off_id})")
 
   var pressed = 0
   loop {
@@ -135,10 +165,10 @@ test "no button sets off when it's pressed twice within two seconds" {
     wait(1s)
 
     box = tab.bounding_boxes(buttons).get(pressed) else break
-    spot = (
-      danger.0.clamp(box.x + 4.0, box.x + box.width - 4.0),
-      danger.1.clamp(box.y + 4.0, box.y + box.height - 4.0),
-    )
+    spot = Pixel {
+      x: danger.x.clamp(box.x + 4.0, box.x + box.width - 4.0),
+      y: danger.y.clamp(box.y + 4.0, box.y + box.height - 4.0),
+    }
 
     press_at(tab, spot, width < height)
     wait(1.99s)
@@ -171,6 +201,46 @@ test "Undo and Redo stay where they are, whatever they take back or bring back" 
         press_at(tab, spot, width < height)
         expect tab.bounding_box(button) == box
       }
+    }
+  }
+}
+
+test "a double click removes one ring, and not the next one too" {
+  tab = open_game("/?street=beagle&house=2")
+  tab.click("Mark")
+  click_at(tab, (200, 300))
+  click_at(tab, (550, 150))
+  tab.double_click("Remove ring A")
+  expect tab.count(css(".ring")) == 1 and ring(tab) == "translate(550 150) 114"
+}
+
+test "a button that erases makes one move, even if it's double clicked or Enter is held on it" {
+  set_time_limit(120s)
+  tab = open_game("/?street=terrier&house=1")
+  tab.click("Mark")
+  for x in [100, 350, 600] { click_at(tab, (x, 100)) }
+  tab.click("Walk")
+  click_at(tab, (100, 500))
+  before = tab.stored(:local, "logbook")
+
+  for (tool, button) in [
+    ("Mark", "Remove ring A"), ("Mark", "Remove ring B"), ("Mark", "Remove ring C"),
+    ("Walk", "Clear"),
+  ] {
+    tab.click(tool)
+    for is_held in [false, true] {
+      if is_held {
+        tab.focus(button)
+        tab.key_down("enter")
+        tab.key_repeat("enter")
+        tab.key_up("enter")
+      } else {
+        tab.double_click(button)
+      }
+
+      expect tab.stored(:local, "logbook") != before
+      tab.click("Undo")
+      expect tab.stored(:local, "logbook") == before
     }
   }
 }

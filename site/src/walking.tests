@@ -1,7 +1,7 @@
 import test_tabs { BrowserTab, css, wait }
 import ./player {
-  click_at, drag, draw_rash_walk, draw_walk, ends, finish, open_game, open_with_walk, point_to,
-  safe_walk, shown_length, start_drag, terrace, walk, walk_by, yard,
+  click_at, drag, draw_walk, ends, finish, open_game, open_with_walk, point_to, safe_walk,
+  shown_length, start_drag, terrace, walk, walk_by, yard,
 }
 import ./picture/frame
 import ./rules/geometry { Point }
@@ -94,15 +94,6 @@ test "the leg that crosses one of the player's own rings is picked out" {
   click_at(tab, (50, 300))
   expect tab.is_visible("The red stretch goes through one of your rings.")
   expect ends(tab, ".risky") == "360 300 50 300"
-}
-
-test "a double click on the way to the Walk tool doesn't set off" {
-  tab = open_game()
-  draw_rash_walk(tab)
-  tab.click("Mark")
-  click_at(tab, (100, 100))
-  tab.double_click("Draw the walk")
-  expect tab.is_visible("Set off")
 }
 
 test "a corner of the safe route that's just above a mailbox stays where it's clicked" {

@@ -156,7 +156,9 @@ view Walking() {
       "{@unmarked.with_noun("dog has", "dogs have")} no ring yet. Locating them all earns a stamp."
     </p>
   }
-  <button id="set-off" class="onward primary" disabled={@left > 0} on.click={set_off()}>
+
+  // presses.stet knows this button by its id.
+  <button id={presses.set_off_id} class="onward primary" disabled={@left > 0} on.click={set_off()}>
     <Icon name={icons.footprints}/>"Set off"
   </button>
 }
