@@ -3,6 +3,7 @@ import icons { Icon }
 import widgets/toasts
 import widgets/tooltips
 import ./board { Board }
+import ./finale
 import ./game
 import ./help { Help }
 import ./keys
@@ -48,9 +49,9 @@ view Page() {
       if not game.current.has_set_off {
         <Log/>
         <Tools/>
-      } else if game.play_finale.running {
+      } else if finale.play.running {
         <p>"Off you go. Mind your ankles…"</p>
-        <button autofocus on.click={game.skip_finale()}>"Skip to the end"</button>
+        <button autofocus on.click={finale.skip()}>"Skip to the end"</button>
       } else if game.revealed is some(yard) {
         <Report yard={yard}/>
       }

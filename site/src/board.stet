@@ -1,4 +1,5 @@
 // The picture of the yard, on which the game is played.
+import ./cart_run
 import ./finale { Finale }
 import ./game
 import ./hand
@@ -50,7 +51,7 @@ pub view Board() {
 view Survey() {
   <Hunches/>
   <Fence/>
-  <Tracks rolls={game.heard} rings={hand.draft.rings} picked={log.picked}/>
+  <Tracks rolls={cart_run.heard} rings={hand.draft.rings} picked={log.picked}/>
   <Rings rings={hand.draft.rings} has_handles={hand.mode == :mark}/>
   <Walk sketch={hand.draft}/>
   for i, mailbox in game.current.mailboxes() key i {
@@ -82,9 +83,9 @@ view Survey() {
   }
   if rolling.pivot is some(pivot) { <Aim pivot={pivot} line={rolling.aimed_line}/> }
   if game.current.rolls.last() is some(roll) {
-    if game.cart_progress is some(progress) {
+    if cart_run.progress is some(progress) {
       <RollingCart line={roll.line} progress={progress}/>
-    } else if game.run_cart.running {
+    } else if cart_run.play.running {
       <Shout barks={roll.barks}/>
     }
   }

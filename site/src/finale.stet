@@ -2,7 +2,7 @@
 import ./game
 import ./picture/chalk { Rings, SafeRoute, Walk }
 import ./picture/frame { Spot }
-import ./picture/journey { is_straining }
+import ./picture/journey { Journey, is_straining }
 import ./picture/kennel { Character, Patch, TetheredDog }
 import ./picture/lawn { Lawn, WhereMown }
 import ./picture/post { Carrier, Mailbox, Pose }
@@ -10,6 +10,37 @@ import ./picture/scenery { Fence }
 import ./picture/tracks { Tracks }
 import ./rules/yard { Yard, gate }
 import ./sound
+import ./timing { Stopwatch }
+
+const inches_walked_a_second = 210.0
+const most_seconds_to_walk = 12.0
+const seconds_to_mow = 1.6
+
+// Once the carrier has set off, these go from 0 to 1, one after the other.
+var walked = 1.0
+var mown = 1.0
+
+pub live trip = Journey(game.current.sketch, game.revealed?.dogs else [])
+
+// The walk has been saved and judged already, and this only plays it out.
+pub action play() {
+  skip if running
+
+  seconds_to_walk = (@trip.length() / inches_walked_a_second).clamp(0.5, most_seconds_to_walk)
+  var stopwatch = Stopwatch {}
+  loop {
+    @walked = min(stopwatch.seconds / seconds_to_walk, 1.0)
+    @mown = ((stopwatch.seconds - seconds_to_walk) / seconds_to_mow).clamp(0.0, 1.0)
+    if @mown >= 1.0 { return }
+    stopwatch.tick(await Window.next_frame())
+  }
+}
+
+pub fn skip() {
+  play.stop()
+  @walked = 1.0
+  @mown = 1.0
+}
 
 // What's drawn over the mown lawn.
 pub table Overlay | title: Str {
@@ -29,7 +60,7 @@ task start_with_the_walk {
 }
 
 pub view Finale(yard: Yard) {
-  live trail = game.trip.so_far(game.walked)
+  live trail = @trip.so_far(@walked)
   live carrier = @trail.last() else Spot(gate)
   live dogs = yard.dogs
   live delivered = yard.mailboxes.filter(mailbox => @trail.has(Spot(mailbox)))
@@ -38,11 +69,11 @@ pub view Finale(yard: Yard) {
   task chime_at_mailboxes {
     restart on @delivered
 
-    if game.play_finale.running and not @delivered.is_empty() { sound.chime() }
+    if play.running and not @delivered.is_empty() { sound.chime() }
   }
 
   task bark_at_carrier {
-    run while game.play_finale.running and @straining > 0
+    run while play.running and @straining > 0
 
     loop {
       sound.bark(@straining)
@@ -50,11 +81,11 @@ pub view Finale(yard: Yard) {
     }
   }
 
-  <Lawn trail={@trail} mown={game.mown}>
+  <Lawn trail={@trail} mown={@mown}>
     for i, dog in @dogs key i { <Patch dog={dog}/> }
   </Lawn>
   <Fence/>
-  <Rings rings={game.current.sketch.rings} is_faint={game.mown > 0.5}/>
+  <Rings rings={game.current.sketch.rings} is_faint={@mown > 0.5}/>
   match @overlay {
     :walk => <Walk sketch={game.current.sketch}/>
     :rolls => <Tracks rolls={game.current.rolls} rings={[]}/>
@@ -66,7 +97,7 @@ pub view Finale(yard: Yard) {
       state={if @delivered.has(mailbox) { :delivered } else { :waiting }}
     />
   }
-  <WhereMown mown={game.mown}>
+  <WhereMown mown={@mown}>
     for i, dog in @dogs key i {
       <TetheredDog dog={dog} character={Character(game.current.address, i)} carrier={@carrier}/>
     }
@@ -75,6 +106,6 @@ pub view Finale(yard: Yard) {
 }
 
 fn pose() -> Pose {
-  if game.walked < 1.0 { return :walking }
-  if game.trip.catcher is none { :finished } else { :caught }
+  if @walked < 1.0 { return :walking }
+  if @trip.catcher is none { :finished } else { :caught }
 }

@@ -1,6 +1,7 @@
 // The visit that's being played, and the moves that change it.
 import extra/undo
-import ./picture/journey { Journey }
+import ./cart_run
+import ./finale
 import ./presses { Deliberate }
 import ./rules/geometry { Line }
 import ./rules/sketch { Sketch }
@@ -8,14 +9,7 @@ import ./rules/straightening { straightened }
 import ./rules/street { Address }
 import ./rules/visit { Visit }
 import ./saved
-import ./sound
-import ./timing { Stopwatch }
 import ./travel
-
-const seconds_to_roll = 0.7
-const seconds_to_mow = 1.6
-const inches_walked_a_second = 210.0
-const most_seconds_to_walk = 12.0
 
 pub var current = saved.book.resume(travel.destination())
 
@@ -25,24 +19,11 @@ tested claim @current.sketch.rings.size <= @current.address.street.dogs
 // Drawing can be undone, but a roll can't, since it has already been heard.
 pub var history = undo.History<Sketch>.new()
 
-// How far the cart has gone along its line, from 0 to 1, if it's rolling.
-pub var cart_progress: F64? = none
-
-// Once the carrier has set off, these go from 0 to 1, one after the other.
-pub var walked = 1.0
-pub var mown = 1.0
-
 pub live revealed = @current.revealed()
-pub live trip = Journey(@current.sketch, @revealed?.dogs else [])
-
-// Dogs are heard only once the cart has stopped, or the timing would show where they are.
-pub live heard =
-  @current.rolls[..@current.rolls.size - (if @cart_progress is none { 0 } else { 1 })].list()
 
 pub fn open(address: Address) {
-  run_cart.stop()
-  @cart_progress = none
-  skip_finale()
+  cart_run.skip()
+  finale.skip()
   @history.clear()
   @current = saved.book.resume(address)
 }
@@ -68,24 +49,7 @@ fn play(move: fn(edit Visit)) -> Bool {
 }
 
 pub fn roll(line: Line) {
-  if not @current.can_roll() or not play(visit => visit.roll(line)) { return }
-  sound.rumble()
-  run_cart()
-}
-
-// This goes on running for as long as the barks are shown.
-pub action run_cart() {
-  restart if running
-
-  var stopwatch = Stopwatch {}
-  while stopwatch.seconds < seconds_to_roll {
-    @cart_progress = stopwatch.seconds / seconds_to_roll
-    stopwatch.tick(await Window.next_frame())
-  }
-
-  @cart_progress = none
-  if @heard.last() is some(latest) { sound.bark(latest.barks) }
-  await sleep(1.6s)
+  if @current.can_roll() and play(visit => visit.roll(line)) { cart_run.play() }
 }
 
 pub fn redraw(sketch: Sketch) {
@@ -121,24 +85,5 @@ pub fn redo_drawing() {
 // The press isn't read. Only presses.stet can make a Deliberate, so no caller can set off without
 // first asking it whether this is the second of two presses.
 pub fn set_off(_press: Deliberate) {
-  if play(visit => visit.set_off()) and @current.has_set_off { play_finale() }
-}
-
-pub action play_finale() {
-  skip if running
-
-  seconds_to_walk = (@trip.length() / inches_walked_a_second).clamp(0.5, most_seconds_to_walk)
-  var stopwatch = Stopwatch {}
-  loop {
-    @walked = min(stopwatch.seconds / seconds_to_walk, 1.0)
-    @mown = ((stopwatch.seconds - seconds_to_walk) / seconds_to_mow).clamp(0.0, 1.0)
-    if @mown >= 1.0 { return }
-    stopwatch.tick(await Window.next_frame())
-  }
-}
-
-pub fn skip_finale() {
-  play_finale.stop()
-  @walked = 1.0
-  @mown = 1.0
+  if play(visit => visit.set_off()) and @current.has_set_off { finale.play() }
 }

@@ -1,4 +1,5 @@
 // The faint circles that show where the dogs could be. They gather as the rolls add up.
+import ./cart_run
 import ./game
 import ./rules/dice
 import ./rules/hunch { Clues, Hunch }
@@ -12,7 +13,7 @@ var hunches = List<Hunch>()
 live clues = Clues {
   street: game.current.address.street,
   mailboxes: game.current.mailboxes(),
-  rolls: game.heard,
+  rolls: cart_run.heard,
 }
 
 // This thinks about one hunch in each frame, so that the page stays quick. A hunch is only replaced
@@ -39,11 +40,11 @@ task think {
 }
 
 pub view Hunches() {
-  if not saved.settings.shows_hunches or game.heard.is_empty() { return }
+  if not saved.settings.shows_hunches or cart_run.heard.is_empty() { return }
 
   <g clip-path="url(#fenced)">
     for i, guess in @hunches key i {
-      <g class="hunch" class.fitting={guess.fits(game.heard)}>
+      <g class="hunch" class.fitting={guess.fits(cart_run.heard)}>
         for j, dog in guess.dogs key j {
           <circle cx={dog.stake.x} cy={dog.stake.y} r={dog.rope}/>
         }

@@ -1,5 +1,6 @@
 // The log has a slot for every roll that the cart has in it, and fills them with counts of barks.
 import widgets/list_keys
+import ../cart_run
 import ../game
 
 // These are positions in the list of rolls. A tap or the keys choose one, until the focus leaves
@@ -34,7 +35,7 @@ fn tap(index: Size) {
 fn press_on_count(event: KeyEvent, index: Size) {
   if event.alt or event.ctrl or event.meta { return }
   move = list_keys.move_for(event.key, :row) else list_keys.move_for(event.key, :column) else return
-  next = list_keys.item_after(move, index, game.heard.size, :wrap, _ => true) else return
+  next = list_keys.item_after(move, index, cart_run.heard.size, :wrap, _ => true) else return
   event.prevent_default()
   Window.focus("roll-{next}")
 }
@@ -49,7 +50,7 @@ pub view Log() {
     </p>
     <ol role="listbox" aria-label="Barks at each roll">
       for i in 0..@street.most_rolls() {
-        if game.heard.get(i) is some(roll) {
+        if cart_run.heard.get(i) is some(roll) {
           <li
             id="roll-{i}"
             class="rolled barks-{roll.barks}"
@@ -73,7 +74,9 @@ pub view Log() {
       }
     </ol>
     <p class="latest" role="status">
-      if game.heard.last() is some(roll) { "Roll {game.heard.size}: {describe(roll.barks)}" }
+      if cart_run.heard.last() is some(roll) {
+        "Roll {cart_run.heard.size}: {describe(roll.barks)}"
+      }
     </p>
   </section>
 }

@@ -63,7 +63,7 @@ view Onward(is_caught: Bool) {
 }
 
 fn headline() -> Text {
-  if game.trip.catcher is some(index) {
+  if finale.trip.catcher is some(index) {
     return "{Character(game.current.address, index).name} got you!"
   }
 

@@ -1,6 +1,7 @@
 // A tab for each tool, with what to do next and the tool's own buttons.
 import icons { Icon }
 import widgets/tabs
+import ../cart_run
 import ../game
 import ../hand { Tool }
 import ../hunches { HunchSwitch }
@@ -39,13 +40,13 @@ view Rolling() {
       <b>"Drag a line across the grass"</b>
       " to roll the empty cart along it. Each dog that can reach the line barks once."
     </p>
-    if game.heard.any(roll => roll.barks > 0) {
+    if cart_run.heard.any(roll => roll.barks > 0) {
       <p class="muted">
         "A dog's reach is a circle. Roll between a loud line and a quieter one to find its edge, and then come at it from another side."
       </p>
     }
   }
-  if game.heard.is_empty() {
+  if cart_run.heard.is_empty() {
     <p class="muted">
       "It's your round, and nobody has mown in years. Work out where every dog is staked and how far it can run, and then take the mail in yourself."
     </p>
@@ -57,7 +58,7 @@ view Rolling() {
 }
 
 view Marking() {
-  live misfits = game.heard.count(roll => roll.unexplained(hand.draft.rings) != 0)
+  live misfits = cart_run.heard.count(roll => roll.unexplained(hand.draft.rings) != 0)
 
   <p>
     <b>"Drag from a stake to the end of its rope."</b>
@@ -85,7 +86,7 @@ view Marking() {
       <p class="muted">
         "A line tagged +1 needs one more ring to touch it, and −1 needs one fewer."
       </p>
-    } else if not game.heard.is_empty() {
+    } else if not cart_run.heard.is_empty() {
       <p class="fit success">"Every line fits."</p>
       if game.current.can_roll() {
         <p class="muted">"If a ring can slide far and still fit, roll again."</p>
