@@ -6,7 +6,7 @@ import ./hand/adjusting
 import ./hand/drawing
 import ./hand/marking
 import ./hand/rolling
-import ./rules/geometry { Place, Point, yard_depth, yard_width }
+import ./rules/geometry { Place, yard_depth, yard_width }
 
 pub table Tool | title: Str {
   roll         | "Roll"
@@ -99,7 +99,8 @@ pub fn click(place: Place) {
 }
 
 pub fn nudge(right: Int, down: Int) {
-  move(Place(Point.nearest(F64(@cursor.x + right), F64(@cursor.y + down))))
+  next = Place { x: @cursor.x + right, y: @cursor.y + down }
+  move(Place(next.nearest_point()))
   @is_using_keys = true
 }
 

@@ -34,13 +34,17 @@ test "a click on the box of a mailbox counts, though it stands above its stone" 
   expect walk(tab) == "360,576 100,40 264,72"
 }
 
+fn rounded(x: F64, y: F64) -> Point {
+  point(x.round().to_int_clamped(0, 720), y.round().to_int_clamped(0, 600))
+}
+
 // The top left and bottom right corners of each match, in the yard's inches.
 fn extents(tab: BrowserTab, selector: Str) -> List<(Point, Point)> {
   picture = tab.bounding_box(yard())
   (scale, sidewalk) = (F64(frame.width) / picture.width, F64(frame.sidewalk))
   tab.bounding_boxes(css(selector)).map(box => {
     (x, y) = ((box.x - picture.x) * scale - sidewalk, (box.y - picture.y) * scale - sidewalk)
-    (Point.nearest(x, y), Point.nearest(x + box.width * scale, y + box.height * scale))
+    (rounded(x, y), rounded(x + box.width * scale, y + box.height * scale))
   })
 }
 

@@ -1,13 +1,9 @@
 // Where a walk turns aside for a mailbox, and the proof that this can't take it into a dog's
 // circle.
-import ./geometry { Circle, Line, Point, Radius }
+import ./geometry { Circle, Line, Point, Radius, is_near }
 import ./lengths { Step, steps_add, steps_divide, steps_scale }
-import ./touching { a_point_makes_a_touch, a_touch_has_a_point, nearest_point }
+import ./touching { a_point_makes_a_touch, a_touch_has_a_point, nearest_fraction }
 import ./yard { Dog }
-
-pub spec fn is_near(point: Point, line: Line, inches: Radius) -> Bool {
-  Circle { center: point, radius: inches }.touches(line)
-}
 
 // The line's nearest point to the mailbox, rounded toward the mailbox.
 pub fn turning_for(mailbox: Point, line: Line) -> Point {
@@ -66,9 +62,9 @@ proof fn a_bend_stays_safe(dog: Dog, aimed: Line, bent: Line, slack: Radius) {
     a_touch_has_a_point(end, aimed)
     a_touch_has_a_point(reach, bent)
 
-    (start_part, start_whole) = nearest_point(start, aimed)
-    (end_part, end_whole) = nearest_point(end, aimed)
-    (bite_part, bite_whole) = nearest_point(reach, bent)
+    (start_part, start_whole) = nearest_fraction(start, aimed)
+    (end_part, end_whole) = nearest_fraction(end, aimed)
+    (bite_part, bite_whole) = nearest_fraction(reach, bent)
 
     // These weights put the three fractions over one denominator.
     start_weight = (bite_whole - bite_part) * end_whole
@@ -127,7 +123,7 @@ proof fn the_nearest_offset_is_short(circle: Circle, line: Line, part: Int, whol
     } else if part == whole {
       steps_scale(offset(circle, line, 1, 1), whole)
     } else {
-      prove nearest_point(circle, line) == (part, whole)
+      prove nearest_fraction(circle, line) == (part, whole)
     }
   }
 }

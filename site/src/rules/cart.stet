@@ -13,8 +13,7 @@ pub fn Roll.unexplained(self, dogs: [Dog]) -> Int { @barks - count_barks(dogs, @
 pub const shortest_aim = 2 * foot
 
 pub fn are_apart(first: Place, second: Place) -> Bool {
-  (run, rise) = (second.x - first.x, second.y - first.y)
-  run * run + rise * rise > shortest_aim * shortest_aim
+  first.squared_distance(second) > shortest_aim * shortest_aim
 }
 
 // The line that passes through `first` and then `second`, from one fence to another. If they're on

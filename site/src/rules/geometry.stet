@@ -20,13 +20,9 @@ pub data Line { from: Point, to: Point }
 // A circle includes its rim and all that's inside it.
 pub data Circle { center: Point, radius: Radius }
 
-// The point of the yard that's nearest to a place, which may be outside the fence.
-pub fn Point.nearest(x: F64, y: F64) -> Point {
-  Point { x: x.round().to_int_clamped(0, yard_width), y: y.round().to_int_clamped(0, yard_depth) }
-}
-
 pub fn Place.new(point: Point) -> Place { Place { x: point.x, y: point.y } }
 
+// The place itself if it's in the yard, and otherwise the nearest point of the fence.
 pub fn Place.nearest_point(self) -> Point {
   Point { x: @x.clamp(0, yard_width), y: @y.clamp(0, yard_depth) }
 }
@@ -70,4 +66,10 @@ pub fn Circle.touches(self, line: Line) -> Bool {
   if along <= 0 { return line.from.is_within(@radius, @center) }
   if along >= squared_length { return line.to.is_within(@radius, @center) }
   aside * aside <= @radius * @radius * squared_length
+}
+
+// Whether any point of the line is within this many inches. This is for the claims, and the code
+// that they check builds its own circles.
+pub spec fn is_near(point: Point, line: Line, inches: Radius) -> Bool {
+  Circle { center: point, radius: inches }.touches(line)
 }

@@ -1,5 +1,5 @@
 // How a drag takes hold of a ring, and what it then does to the sketch.
-import ./geometry { Point }
+import ./geometry { Place, Point }
 import ./sketch { Sketch }
 import ./street { Street }
 import ./yard { Dog, Rope, longest_rope, shortest_rope }
@@ -48,8 +48,8 @@ pub fn RingGrip.drag(self, edit sketch: Sketch, from: Point, to: Point) {
     }
     :stake(index) => {
       edit ring = sketch.rings[index]
-      ring.stake =
-        Point.nearest(F64(ring.stake.x + to.x - from.x), F64(ring.stake.y + to.y - from.y))
+      moved = Place { x: ring.stake.x + to.x - from.x, y: ring.stake.y + to.y - from.y }
+      ring.stake = moved.nearest_point()
     }
     :rim(index) => {
       edit ring = sketch.rings[index]

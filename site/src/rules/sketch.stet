@@ -1,7 +1,7 @@
 // What the player draws on the yard: a ring for each dog that they think they've found, and a walk.
 // Nothing here knows where the dogs really are.
-import ./bending { a_leg_stays_safe, is_near, keeps_to, turning_for }
-import ./geometry { Circle, Line, Point, foot }
+import ./bending { a_leg_stays_safe, keeps_to, turning_for }
+import ./geometry { Circle, Line, Point, foot, is_near }
 import ./yard { Dog, gate }
 
 // A ring is a guess at a dog. The walk goes from the gate to each stop in turn.

@@ -1,7 +1,6 @@
 // Dropping the corners that make little difference to a walk. It goes by the player's rings, and
 // knows nothing of the dogs.
-import ./bending { is_near }
-import ./geometry { Circle, Line, Point, foot }
+import ./geometry { Circle, Line, Point, foot, is_near }
 import ./sketch { Sketch }
 import ./yard { gate }
 

@@ -18,8 +18,8 @@ pub spec fn gap(x: Int, y: Int, run: Int, rise: Int, part: Int, whole: Int) -> I
     + (whole * y - part * rise) * (whole * y - part * rise)
 }
 
-// The `part` and `whole` of the line's nearest point to the center.
-pub spec fn nearest_point(circle: Circle, line: Line) -> (Int, Int) {
+// How far along the line its nearest point to the center is, as a `part` and a `whole`.
+pub spec fn nearest_fraction(circle: Circle, line: Line) -> (Int, Int) {
   opaque
 
   (run, rise) = (line.to.x - line.from.x, line.to.y - line.from.y)
@@ -30,7 +30,12 @@ pub spec fn nearest_point(circle: Circle, line: Line) -> (Int, Int) {
 
 pub proof fn a_touch_has_a_point(circle: Circle, line: Line) {
   require circle.touches(line)
-  claim holds_point(circle, line, nearest_point(circle, line).0, nearest_point(circle, line).1)
+  claim holds_point(
+    circle,
+    line,
+    nearest_fraction(circle, line).0,
+    nearest_fraction(circle, line).1,
+  )
   claim any whole: Int {
     any part: Int { holds_point(circle, line, part, whole) }
   }
