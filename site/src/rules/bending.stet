@@ -35,13 +35,14 @@ pub proof fn a_leg_stays_safe(dog: Dog, leg: Line, aimed: Line, mailboxes: [Poin
   require keeps_to(leg, aimed, mailboxes)
   claim not dog.reaches(leg)
     or is_near(dog.stake, aimed, dog.rope + 2)
-    or any mailbox in mailboxes { dog.crowds(Line { from: mailbox, to: mailbox }) }
+    or any mailbox in mailboxes { dog.crowds_point(mailbox) }
 
   if is_near(leg.from, aimed, 2) and is_near(leg.to, aimed, 2) {
     // The leg runs along the aimed line.
     a_bend_stays_safe(dog, aimed, leg, 2)
   } else {
-    // The leg stays within two feet of a mailbox, which is a line of no length.
+    // The leg stays within two feet of a mailbox. The lemma is about lines, so it's given one of no
+    // length there.
     end = if mailboxes.has(leg.to) { leg.to } else { leg.from }
     a_bend_stays_safe(dog, Line { from: end, to: end }, leg, 24)
   }

@@ -2,7 +2,7 @@
 // together, show what's known and what's still vague. This file is never given the real dogs.
 import random { Rng }
 import ./cart { Roll }
-import ./geometry { Line, Point, yard_depth, yard_width }
+import ./geometry { Point, yard_depth, yard_width }
 import ./street { Street, fence_margin, stake_spacing }
 import ./yard { Dog, gate }
 
@@ -76,8 +76,7 @@ fn Hunch.has_room(self, index: Int, dog: Dog, clues: Clues) -> Bool {
     if i != index and other.stake.is_within(stake_spacing, dog.stake) { return false }
   }
 
-  not dog.crowds(Line { from: gate, to: gate })
-    and not clues.mailboxes.any(mailbox => dog.crowds(Line { from: mailbox, to: mailbox }))
+  not dog.crowds_point(gate) and not clues.mailboxes.any(mailbox => dog.crowds_point(mailbox))
 }
 
 fn Hunch.is_well_placed(self, clues: Clues) -> Bool {

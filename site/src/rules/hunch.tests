@@ -1,4 +1,4 @@
-import ./geometry { Place }
+import ./geometry { Line, Place }
 import ./outcome { locates }
 import ./street { Address }
 import ./visit { Visit }

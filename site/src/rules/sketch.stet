@@ -95,7 +95,7 @@ pub fn Sketch.walk_to(edit self, target: Point, mailboxes: [Point]) {
     every i in old @stops.size..@stops.size {
       not dog.reaches(@leg(i))
         or (Circle { center: dog.stake, radius: dog.rope + 2 }).touches(aimed)
-        or any mailbox in mailboxes { dog.crowds(Line { from: mailbox, to: mailbox }) }
+        or any mailbox in mailboxes { dog.crowds_point(mailbox) }
     }
   } by {
     a_leg_stays_safe(dog, @leg(i), aimed, mailboxes)

@@ -4,7 +4,7 @@ import random { Rng }
 import ./dice
 import ./geometry { Line, Point, foot, yard_depth, yard_width }
 import ./route { stride }
-import ./yard { Dog, Rope, Yard, gate, is_comfortable }
+import ./yard { Dog, Rope, Yard, gate }
 
 // A careful survey takes about `par` rolls.
 pub table Street | title: Str | dogs: Size | mailboxes: Size | shortest: Rope | longest: Rope
@@ -50,7 +50,7 @@ pub fn Address.lay_out(self) -> Yard {
 
   // It's always safe to step two feet aside to a mailbox.
   claim every mailbox in result.mailboxes {
-    every dog in result.dogs { not dog.crowds(Line { from: mailbox, to: mailbox }) }
+    every dog in result.dogs { not dog.crowds_point(mailbox) }
   }
 
   // "How to play" gives that as a clue, and this too.
@@ -84,7 +84,7 @@ fn place_dogs(street: Street, edit rng: Rng) -> List<Dog>? {
   var dogs = List<Dog>()
   for _ in 0..street.dogs {
     dog = street.random_dog(edit rng)
-    if dog.crowds(Line { from: gate, to: gate }) { return none }
+    if dog.crowds_point(gate) { return none }
     if dogs.any(other => other.stake.is_within(stake_spacing, dog.stake)) { return none }
     dogs.push(dog)
   }
@@ -108,6 +108,6 @@ fn place_mailboxes(street: Street, dogs: [Dog], edit rng: Rng) -> List<Point>? {
 
 // There's room to stand at a mailbox, but a dog is always between it and the gate.
 fn suits_mailbox(spot: Point, dogs: [Dog]) -> Bool {
-  is_comfortable(Line { from: spot, to: spot }, dogs)
+  dogs.all(dog => not dog.crowds_point(spot))
     and dogs.any(dog => dog.reaches(Line { from: gate, to: spot }))
 }

@@ -26,6 +26,17 @@ pub fn Dog.crowds(self, line: Line) -> Bool {
   Circle { center: @stake, radius: @rope + elbow_room }.touches(line)
 }
 
+// The same for a place to stand, such as the gate or a mailbox.
+pub fn Dog.crowds_point(self, point: Point) -> Bool {
+  spec x = point.x - @stake.x
+  spec y = point.y - @stake.y
+
+  // Other claims call this too, so this one shares no helper or constant with the code.
+  claim result == (x * x + y * y <= (@rope + 24) * (@rope + 24))
+
+  point.is_within(@rope + elbow_room, @stake)
+}
+
 pub proof fn reaching_is_crowding(dog: Dog, line: Line) {
   claim if dog.reaches(line) { dog.crowds(line) }
 
