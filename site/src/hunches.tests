@@ -46,6 +46,26 @@ test "hunches are found in the busiest yard, with every roll used" {
   expect tab.is_visible("63 of 63 rolls") and tab.count(css(".hunch.fitting")) >= 10
 }
 
+// One search can be lucky or unlucky, so this adds up ten, each with different rolls. Twelve
+// streams of random numbers gave totals of 24 to 49 after 20 frames, and 73 to 98 after 50. A
+// search with half the steps gave 16 and 50.
+test "hunches begin to show promptly in the busiest yard" {
+  set_time_limit(240s)
+  var after_20_frames = 0, after_50_frames = 0
+  for seed in 1..=10 {
+    tab = open_game("/?street=mastiff&house=1", browser: "rolls {seed}")
+    tab.store(:local, "logbook", busiest_logbook(seed: seed))
+    wait(4s)
+    after_20_frames += tab.count(css(".hunch.fitting"))
+    wait(6s)
+    after_50_frames += tab.count(css(".hunch.fitting"))
+    expect tab.is_visible("63 of 63 rolls")
+    tab.close()
+  }
+
+  expect after_20_frames >= 15 and after_50_frames >= 60
+}
+
 test "a hunch that a roll has ruled out is hidden at once, and comes back when it fits again" {
   tab = open_game()
   roll_across(tab, 200)

@@ -28,8 +28,9 @@ pub const straight_walk: List<Inches> = [(120, 480), (216, 216), (48, 168)]
 pub const short_walk: List<Inches> = [(216, 576), (120, 480), (216, 216), (48, 168)]
 
 // A saved visit to 1 Mastiff Hill, with every roll used, every dog marked and a safe walk drawn.
-pub fn busiest_logbook() -> Text {
-  var rng = random.new(1), book = Logbook {}
+// The seed chooses the rolls.
+pub fn busiest_logbook(seed: Int = 1) -> Text {
+  var rng = random.new(seed), book = Logbook {}
   var visit = Visit(Address { street: :mastiff, number: 1 })
   while visit.can_roll() {
     first = place(rng.below(720), rng.below(600))
