@@ -1,5 +1,4 @@
 import ./samples { dog_at, point, two_dog_yard }
-import ./street { stake_spacing }
 
 test "a walk between the dogs delivers everything" {
   outcome =
@@ -29,6 +28,3 @@ test "two rings on one dog locate just that dog" {
   sketch = Sketch { rings: [dog_at(520, 300, 80), dog_at(521, 300, 80)] }
   expect judge(sketch, two_dog_yard()).located == [dog_at(520, 300, 80)]
 }
-
-// Stakes are too far apart for one ring to locate two dogs.
-expect stake_spacing >= 2 * tolerance

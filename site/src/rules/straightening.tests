@@ -55,7 +55,7 @@ test "a second press can drop a stop that the first one kept" {
   expect after_press(once) == [point(360, 276)]
 }
 
-// The model is written from the ticket's words, and shares no geometry with the game. Both sides
+// The model is written from the rule in README.md, and shares no geometry with the game. Both sides
 // of its comparison are multiplied by `whole` squared.
 fn model_is_within(inches: Int, spot: Point, from: Point, to: Point) -> Bool {
   (run, rise, x, y) = (to.x - from.x, to.y - from.y, spot.x - from.x, spot.y - from.y)
